@@ -6,6 +6,9 @@ pub type Kilograms = Decimal(3)
 // A weight on the bar, or a step. The upper bound is only there so that the sum of two always fits.
 pub type Weight = Kilograms where 0 < it < 1_000_000_000_000_000
 
+// What `parse` accepts, for messages.
+pub const description = "a weight above 0, with at most 15 digits and 3 decimals"
+
 // Reads digits with an optional fraction, such as "80" or "102.5". Signs and exponents are refused.
 pub fn parse(text: Str) -> Weight? {
   (whole, fraction) = text.cut('.')

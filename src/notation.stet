@@ -1,0 +1,119 @@
+// Reads a card, which is one line such as this:
+//
+//     Ann Lee: 80+ 83>84- 84+ | 100+ 105>106>107+ .
+//
+// Reading goes on past a mistake wherever it can, so that one run reports them all.
+import unicode
+import ./card { Attempt, Call, Card, Event, Mark, attempts_per_event }
+import ./span { Span }
+import ./weight
+
+// Something that's wrong with a card, in words for the scorekeeper.
+pub data Problem { column: Int, reason: Text }
+
+// What could be read of a line. If there are problems, the name may be empty, and the card lacks
+// the attempts that couldn't be read.
+pub data Entry { name: Text, card: Card, problems: List<Problem> }
+
+const not_taken = "."
+
+// What `utf8_lossy` puts in place of bytes that aren't UTF-8.
+const replacement = "\u{fffd}"
+
+pub fn read_entry(line: [u8]) -> Entry {
+  text = line.utf8_lossy()
+  (label, some(events)) = Span { text }.cut(':') else {
+    problem = Problem { column: 1, reason: "a card starts with the athlete's name and a colon" }
+    return Entry { name: "", card: Card { snatch: [], clean_and_jerk: [] }, problems: [problem] }
+  }
+
+  var problems = List<Problem>()
+  name = read_name(label, edit problems)
+  card = read_card(events, edit problems)
+  Entry { name, card, problems }
+}
+
+// How an attempt is named in a message, as in "snatch 2".
+pub fn attempt_title(event: Event, number: Int) -> Text { "{event.title} {number}" }
+
+fn read_name(label: Span, edit problems: List<Problem>) -> Text {
+  name = unicode.words(label.text).join(" ")
+  if name.is_empty() {
+    problems.push(Problem { column: 1, reason: "the athlete's name is missing" })
+  }
+
+  if label.text.cut_text(replacement) is (before, some(_)) {
+    column = Span { ..label, text: before }.end()
+    problems.push(Problem { column, reason: "the name isn't valid UTF-8" })
+  }
+
+  name
+}
+
+fn read_card(events: Span, edit problems: List<Problem>) -> Card {
+  (snatch, some(rest)) = events.cut('|') else {
+    reason = "expected a | between the snatch and the clean and jerk"
+    problems.push(Problem { column: events.end(), reason })
+    return Card { snatch: [], clean_and_jerk: [] }
+  }
+
+  (clean_and_jerk, extra) = rest.cut('|')
+  if extra is not none {
+    problems.push(Problem { column: clean_and_jerk.end(), reason: "a card has only two events" })
+  }
+
+  Card {
+    snatch: read_event(snatch, :snatch, edit problems),
+    clean_and_jerk: read_event(clean_and_jerk, :clean_and_jerk, edit problems),
+  }
+}
+
+fn read_event(span: Span, event: Event, edit problems: List<Problem>) -> List<Attempt> {
+  words = span.words()
+  if words.size != attempts_per_event {
+    var reason = "{event.title}: expected {attempts_per_event} attempts, but found {words.size}"
+    if words.size < attempts_per_event { reason += " (type {not_taken} for one that wasn't taken)" }
+    problems.push(Problem { column: words.get(attempts_per_event)?.column else span.end(), reason })
+  }
+
+  var attempts = List<Attempt>()
+  for index, word in words {
+    if word.text == not_taken { continue }
+    if read_attempt(word, event, index + 1, edit problems) is some(attempt) {
+      attempts.push(attempt)
+    }
+  }
+
+  attempts
+}
+
+fn read_attempt(word: Span, event: Event, number: Int, edit problems: List<Problem>) -> Attempt? {
+  // No attempt is dropped silently.
+  claim if result is none { problems.size > (old problems).size }
+
+  (weights, mark) = split_mark(word)
+  var calls = List<Call>(), is_readable = true
+  for piece in weights.split(">") {
+    if weight.parse(piece.text) is some(amount) {
+      calls.push(Call { weight: amount, column: piece.column })
+    } else {
+      found = if piece.text.is_empty() { "nothing" } else { "\"{piece.text}\"" }
+      reason = "{attempt_title(event, number)}: expected {weight.description}, but found {found}"
+      problems.push(Problem { column: piece.column, reason })
+      is_readable = false
+    }
+  }
+
+  if mark is none {
+    reason = "{attempt_title(event, number)}: expected + for a good lift or - for a miss"
+    problems.push(Problem { column: word.end(), reason })
+  }
+
+  if is_readable { Attempt { number, calls, mark: try mark } } else { none }
+}
+
+fn split_mark(word: Span) -> (Span, Mark?) {
+  if word.text.strip_suffix("+") is some(text) { return (Span { ..word, text }, :good) }
+  if word.text.strip_suffix("-") is some(text) { return (Span { ..word, text }, :missed) }
+  (word, none)
+}
