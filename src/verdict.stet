@@ -1,0 +1,63 @@
+// Decides whether a card is scored or rejected, and words the reasons.
+import ./card { Attempt, Event, Score, is_best }
+import ./notation { Entry, Problem }
+import ./rules { Violation }
+import ./weight { Weight }
+
+// The problems are in the order of their columns.
+pub type Verdict = scored(Score) | rejected(List<Problem>)
+
+spec fn is_legal(attempts: [Attempt], step: Weight) -> Bool {
+  every violation: Violation { not rules.is_violation(attempts, step, violation) }
+}
+
+// An attempt that couldn't be read isn't on the card, so the next is compared with the one before.
+// That can't raise a false alarm, since on a legal card the minimum never falls.
+pub fn judge(entry: Entry, step: Weight) -> Verdict {
+  claim (result is :scored(_))
+    == (entry.problems.is_empty()
+      and is_legal(entry.card.snatch, step)
+      and is_legal(entry.card.clean_and_jerk, step))
+  claim if result is :scored(score) {
+    is_best(score.snatch, entry.card.snatch)
+      and is_best(score.clean_and_jerk, entry.card.clean_and_jerk)
+  }
+
+  problems = entry.problems
+    + rule_problems(:snatch, entry.card.snatch, step)
+    + rule_problems(:clean_and_jerk, entry.card.clean_and_jerk, step)
+  if problems.is_empty() { return :scored(entry.card.score()) }
+  :rejected(problems.sorted_by(problem => problem.column))
+}
+
+fn rule_problems(event: Event, attempts: [Attempt], step: Weight) -> List<Problem> {
+  claim result.is_empty() == is_legal(attempts, step)
+
+  rules.violations(attempts, step).map(violation => explain(violation, event, attempts, step))
+}
+
+fn explain(violation: Violation, event: Event, attempts: [Attempt], step: Weight) -> Problem {
+  attempt = attempts[violation.attempt]
+  call = attempt.calls[violation.call]
+  reason = match violation.rule {
+    :change_limit => "is over the limit of {rules.max_changes} changes"
+    :minimum_weight => explain_minimum(attempts[violation.attempt - 1], step)
+  }
+
+  title = notation.attempt_title(event, attempt.number)
+  action = if violation.call == 0 { "declaration of" } else { "change to" }
+  Problem {
+    column: call.column,
+    reason: "{title}: the {action} {weight.show(call.weight)} {reason}",
+  }
+}
+
+fn explain_minimum(previous: Attempt, step: Weight) -> Text {
+  minimum = weight.show(rules.minimum_after(previous, step))
+  basis = match previous.mark {
+    :good => "was good at {weight.show(previous.weight())}, and the step is {weight.show(step)}"
+    :missed => "was missed at {minimum}"
+  }
+
+  "is below the minimum of {minimum} (attempt {previous.number} {basis})"
+}
