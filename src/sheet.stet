@@ -1,29 +1,59 @@
 // A whole file of cards, and the result that's printed for each.
 import printf
+import unicode
 import ./card { Event, Score }
-import ./notation
+import ./notation { Entry, Problem }
 import ./verdict { Verdict }
 import ./weight { Weight }
 
 // What became of the card on one line. Lines count from 1.
 pub data Outcome { line: Int, name: Text, verdict: Verdict }
 
+type Row { line: Int, entry: Entry }
+
 const byte_order_mark = "\u{feff}"
 
-// Judges the cards in the order of their lines. Every line that isn't blank is a card.
+// Judges the cards in the order of their lines.
 pub fn check(input: [u8], step: Weight) -> List<Outcome> {
-  var outcomes = List<Outcome>()
+  var rows = read_rows(input)
+  flag_repeated_names(edit rows)
+  rows.map(row => Outcome {
+    line: row.line,
+    name: row.entry.name,
+    verdict: verdict.judge(row.entry, step),
+  })
+}
+
+// Every line that isn't blank is a card.
+fn read_rows(input: [u8]) -> List<Row> {
+  var rows = List<Row>()
   for index, line in (input.strip_prefix(byte_order_mark) else input).lines() {
     if line.trim().is_empty() { continue }
-    entry = notation.read_entry(line)
-    outcomes.push(Outcome {
-      line: index + 1,
-      name: entry.name,
-      verdict: verdict.judge(entry, step),
-    })
+    rows.push(Row { line: index + 1, entry: notation.read_entry(line) })
   }
 
-  outcomes
+  rows
+}
+
+// A second card would be three more attempts. Nothing says which card is right, so each is flagged.
+fn flag_repeated_names(edit rows: [Row]) {
+  var first_rows = Map<Text, Int>(), repeated = Set<Int>()
+  for at in 0..rows.size {
+    if rows[at].entry.name.is_empty() { continue }
+    first = first_rows.get_or_insert(athlete_key(rows[at].entry.name), at)
+    if first == at { continue }
+    rows[at].entry.problems.push(other_card(rows[first].line))
+    if repeated.add(first) { rows[first].entry.problems.push(other_card(rows[at].line)) }
+  }
+}
+
+// Ignores case and invisible characters, such as the byte-order mark where two files were joined.
+fn athlete_key(name: Str) -> Text {
+  unicode.name_key(unicode.split_where(name, char => unicode.is_default_ignorable(char)).join(""))
+}
+
+fn other_card(line: Int) -> Problem {
+  Problem { column: 1, reason: "this athlete has another card, on line {line}" }
 }
 
 // The card's line in the results.
