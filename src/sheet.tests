@@ -25,3 +25,22 @@ test "two cards with no name aren't taken for one athlete's" {
   expect errors_in([": . . . | . . .", ": . . . | . . ."])
     == ["meet:1:1: the athlete's name is missing", "meet:2:1: the athlete's name is missing"]
 }
+
+test "a damaged card is still reported, with each error inside its line" (position: u8, byte: u8?) {
+  var input = copy "Zoë: 80+ 82.5>84- . | 100+ 105>106>107+ 110-".bytes
+  at = Int(position) % input.size
+  if byte is some(damage) { input[at] = damage } else { input.truncate(at + 1) }
+
+  outcomes = check(input, 1)
+  expect not outcomes.is_empty()
+  for outcome in outcomes {
+    :rejected(problems) = outcome.verdict else continue
+    length = input.lines()[outcome.line - 1].utf8_lossy().char_count()
+    expect not problems.is_empty() and problems.all(problem => 1 <= problem.column <= length + 1)
+  }
+}
+
+test "a card that's cut short never gets a total" {
+  card = "Ann: 80+ 82.5>84- 84+ | 100+ 105>106>107+ 110.5+"
+  expect check(card[..each(1..card.size)], 1)[0].verdict is :rejected(_)
+}
