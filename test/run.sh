@@ -1,0 +1,44 @@
+#!/bin/sh
+# Runs the built program, $PROGRAM, on README.md's example and on large sheets.
+set -eu
+
+# Checks the file `cards`, saves what's printed in `out` and `err`, and expects an exit code.
+check_cards() {
+  code=0
+  "$PROGRAM" --step 1 cards > out 2> err || code=$?
+  [ "$code" = "$1" ] || { echo "expected exit code $1, but got $code: $(head -n 3 err)"; exit 1; }
+}
+
+expect_last_line() {
+  last=$(tail -n 1 "$1")
+  [ "$last" = "$2" ] || { echo "expected $1 to end with '$2', but got '$last'"; exit 1; }
+}
+
+cat > cards <<'END'
+Ann Lee: 80+ 83>84- 84.5+ | 100+ 105>106>107+ 110-
+Bo Kim:  90- 90- 90-      | 120+ . .
+Cy Diaz: 70+ 70+ 72-      | 90>91>92>93+ 95- 96
+END
+check_cards 1
+diff - out <<'END'
+Ann Lee: 191.5 (snatch 84.5, clean and jerk 107)
+Bo Kim: no total (no good snatch, clean and jerk 120)
+Cy Diaz: rejected
+END
+diff - err <<'END'
+cards:3:14: snatch 2: the declaration of 70 is below the minimum of 71 (attempt 1 was good at 70, and the step is 1)
+cards:3:38: clean and jerk 1: the change to 93 is over the limit of 2 changes
+cards:3:48: clean and jerk 3: expected + for a good lift or - for a miss
+END
+
+# Many cards.
+seq 200000 | sed 's/.*/Lifter &: 80+ 83>84- 84+ | 100+ 105>106>107+ 110-/' > cards
+check_cards 0
+[ "$(wc -l < out)" -eq 200000 ]
+expect_last_line out 'Lifter 200000: 191 (snatch 84, clean and jerk 107)'
+
+# Many errors on one line.
+{ printf 'A: 1'; seq 200000 | sed 's/.*/>1/' | tr -d '\n'; echo '+ . . | . . .'; } > cards
+check_cards 1
+[ "$(wc -l < err)" -eq 199998 ]
+expect_last_line err 'cards:1:400004: snatch 1: the change to 1 is over the limit of 2 changes'
