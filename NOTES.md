@@ -14,3 +14,15 @@
 5. With no good lift in one of the events, I get no total.
 6. A card with any error gets no total, and each error is reported at its line and column, with its reason.
 7. Somebody else's bad card doesn't cost me my total.
+
+## Other rules
+- A weight or a step is above 0, with at most 15 digits before the point and 3 after, apart from needless zeros. It's never rounded, and has no sign, exponent or comma.
+- A weight needn't be a multiple of the step.
+- The weight of an attempt is its last change, or its declaration if it has none.
+- A change to the same weight counts as a change. Each change after the second is an error of its own.
+- After an attempt that wasn't taken or can't be read, the next is compared with the one before it.
+- An attempt that can't be read isn't checked against the rules until it's mended, nor is a line with no colon or no `|`.
+- Names are the same if they differ only in case, the amount of spacing, invisible characters or how an accent is encoded. A name can't contain a colon.
+- Results are in the order of the file. A card with no name is listed as `(line N)`, and an empty file is accepted.
+- The file is UTF-8, with LF or CR LF line endings and an optional byte-order mark. Columns count characters from 1, and a tab is one.
+- Control characters from a card are printed as U+FFFD.
