@@ -22,7 +22,7 @@ and the results on standard output:
 
 `--step` is required, and is the least that the weight must rise after a good lift. The file `-` is standard input.
 
-The exit code is 0 if every card was accepted, even with no total, and 1 if any was rejected. It's 2 for a wrong command line or a file that can't be read, and 3 if the results couldn't be written.
+The exit code is 0 if every card was accepted, even with no total, and 1 if any was rejected. It's 2 for a wrong command line or a file that can't be read, and 3 if the results couldn't be written. If they go to a pipe whose reader has stopped, as with `| head`, it's 141.
 
 ## The notation
 A card is one line: a name, a colon, three snatches, a `|` and three clean and jerks. Spaces or tabs go between attempts, and never inside one. Blank lines are skipped.

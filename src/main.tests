@@ -1,5 +1,5 @@
 // These tests run the real main on a simulated machine.
-import server/scenarios { CommandResult, run_command }
+import server/scenarios { CommandResult, run_command, start_command }
 
 fn with_sheet(cards: Str, scene: fn()) {
   scenarios.run(main, autostart: false, files: [("meet", cards)], scene)
@@ -80,5 +80,15 @@ test "a missing file is reported" with scenarios {
   with_sheet("", () => {
     expect run_command("--step 1 x")
       == CommandResult { exit_code: 2, stderr: "liftcheck: \"x\": no such file or folder\n" }
+  })
+}
+
+test "a pipe that nobody reads ends the command quietly, and not as a success" with scenarios {
+  with_sheet("", () => {
+    command = start_command("--step 1 -")
+    command.close_output()
+    command.type_text("Ann: 80+ . . | 100+ . .")
+    command.close_input()
+    expect command.wait_for_exit(1s) == 141 and command.stderr() == ""
   })
 }

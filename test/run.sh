@@ -1,17 +1,24 @@
 #!/bin/sh
-# Runs the built program, $PROGRAM, on README.md's example and on large sheets.
+# Runs the built program, $PROGRAM, on README.md's example, on large sheets and on a full disk.
 set -eu
 
-# Checks the file `cards`, saves what's printed in `out` and `err`, and expects an exit code.
+# Checks the file `cards`, saves what's printed in `out` and `err`, and expects an exit code. A
+# second argument names a file to use in place of `out`.
 check_cards() {
   code=0
-  "$PROGRAM" --step 1 cards > out 2> err || code=$?
+  "$PROGRAM" --step 1 cards > "${2:-out}" 2> err || code=$?
   [ "$code" = "$1" ] || { echo "expected exit code $1, but got $code: $(head -n 3 err)"; exit 1; }
 }
 
 expect_last_line() {
   last=$(tail -n 1 "$1")
   [ "$last" = "$2" ] || { echo "expected $1 to end with '$2', but got '$last'"; exit 1; }
+}
+
+# Checks the file `cards` with standard output on a full disk.
+expect_lost_results() {
+  check_cards 3 /dev/full
+  expect_last_line err 'liftcheck: the results are incomplete: "standard output": the disk is full'
 }
 
 cat > cards <<'END'
@@ -36,6 +43,14 @@ seq 200000 | sed 's/.*/Lifter &: 80+ 83>84- 84+ | 100+ 105>106>107+ 110-/' > car
 check_cards 0
 [ "$(wc -l < out)" -eq 200000 ]
 expect_last_line out 'Lifter 200000: 191 (snatch 84, clean and jerk 107)'
+
+# Results that can't be written give exit code 3, whether the write fails part way or only at the
+# end, and even if a card was rejected.
+expect_lost_results
+echo 'Ann: 80+ . . | 100+ . .' > cards
+expect_lost_results
+echo 'Ann: 80+ 80+ . | 100+ . .' > cards
+expect_lost_results
 
 # Many errors on one line.
 { printf 'A: 1'; seq 200000 | sed 's/.*/>1/' | tr -d '\n'; echo '+ . . | . . .'; } > cards
