@@ -37,9 +37,9 @@ pub fn read_entry(line: [u8]) -> Entry {
 pub fn attempt_title(event: Event, number: Int) -> Text { "{event.title} {number}" }
 
 fn read_name(label: Span, edit problems: List<Problem>) -> Text {
-  name = unicode.words(label.text).join(" ")
-  if name.is_empty() {
+  if label.text.chars.all(char => char.is_space() or unicode.is_default_ignorable(char)) {
     problems.push(Problem { column: 1, reason: "the athlete's name is missing" })
+    return ""
   }
 
   if label.text.cut_text(replacement) is (before, some(_)) {
@@ -47,7 +47,7 @@ fn read_name(label: Span, edit problems: List<Problem>) -> Text {
     problems.push(Problem { column, reason: "the name isn't valid UTF-8" })
   }
 
-  name
+  unicode.words(label.text).join(" ")
 }
 
 fn read_card(events: Span, edit problems: List<Problem>) -> Card {

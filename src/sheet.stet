@@ -49,7 +49,11 @@ fn flag_repeated_names(edit rows: [Row]) {
 
 // Ignores case and invisible characters, such as the byte-order mark where two files were joined.
 fn athlete_key(name: Str) -> Text {
-  unicode.name_key(unicode.split_where(name, char => unicode.is_default_ignorable(char)).join(""))
+  visible = unicode.split_where(name, char => unicode.is_default_ignorable(char))
+  if visible.size == 1 { return unicode.name_key(name) }
+
+  // Taking a character out can bring two spaces together.
+  unicode.name_key(unicode.words(visible.join("")).join(" "))
 }
 
 fn other_card(line: Int) -> Problem {

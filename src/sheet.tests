@@ -16,6 +16,17 @@ test "a name is the same whatever its case, spacing, encoding or invisible chara
   expect errors_in(["Zoë Lee: . . . | . . .", "{other}: . . . | . . ."]).size == 2
 }
 
+test "an invisible character changes no name, wherever it's put" {
+  name = " Zoe\u{308}  Lee ".char_list()
+  at = each(0..=name.size)
+  var other = ""
+  for char in name[..at] + [each('\u{200b}', '\u{ad}', '\u{feff}')] + name[at..] {
+    other.push_char(char)
+  }
+
+  expect errors_in(["Zoë Lee: . . . | . . .", "{other}: . . . | . . ."]).size == 2
+}
+
 test "an accent or a lot number tells two athletes apart" {
   other = each("Zoe Lee", "Zoë Lee #12")
   expect errors_in(["Zoë Lee: . . . | . . .", "{other}: . . . | . . ."]).is_empty()
