@@ -38,9 +38,20 @@ pub fn violations(attempts: [Attempt], step: Weight) -> List<Violation> {
     result.has(violation) == is_violation(attempts, step, violation)
   }
 
+  // None is found twice.
+  claim every later in 0..result.size {
+    every earlier in 0..later { result[earlier] != result[later] }
+  }
+
   var found = List<Violation>()
   for at, attempt in attempts {
+    invariant every seen in found { seen.attempt < at }
+
     for index, call in attempt.calls {
+      invariant every seen in found {
+        seen.attempt < at or (seen.attempt == at and seen.call < index)
+      }
+
       if index > max_changes {
         found.push(Violation { attempt: at, call: index, rule: :change_limit })
       }

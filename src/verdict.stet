@@ -11,6 +11,24 @@ spec fn is_legal(attempts: [Attempt], step: Weight) -> Bool {
   every violation: Violation { not rules.is_violation(attempts, step, violation) }
 }
 
+// Whether the problem is at the very weight that breaks the rule, and says which rule it is.
+spec fn reports(problem: Problem, violation: Violation, attempts: [Attempt]) -> Bool {
+  attempt = attempts.get(violation.attempt) else return false
+  call = attempt.calls.get(violation.call) else return false
+  problem.column == call.column and match violation.rule {
+    :change_limit => problem.reason.ends_with("is over the limit of 2 changes")
+    :minimum_weight => problem.reason.contains("is below the minimum of ")
+  }
+}
+
+spec fn reports_all(problems: [Problem], attempts: [Attempt], step: Weight) -> Bool {
+  every violation: Violation {
+    if rules.is_violation(attempts, step, violation) {
+      any problem in problems { reports(problem, violation, attempts) }
+    }
+  }
+}
+
 // An attempt that couldn't be read isn't on the card, so the next is compared with the one before.
 // That can't raise a false alarm, since on a legal card the minimum never falls.
 pub fn judge(entry: Entry, step: Weight) -> Verdict {
@@ -23,6 +41,22 @@ pub fn judge(entry: Entry, step: Weight) -> Verdict {
       and is_best(score.clean_and_jerk, entry.card.clean_and_jerk)
   }
 
+  // No broken rule goes unreported.
+  claim if result is :rejected(listed) {
+    reports_all(listed, entry.card.snatch, step)
+      and reports_all(listed, entry.card.clean_and_jerk, step)
+  }
+
+  // Each mistake and each broken rule is listed once, from left to right, and nothing else is.
+  claim if result is :rejected(listed) {
+    is_permutation(
+      listed,
+      entry.problems
+        + rule_problems(:snatch, entry.card.snatch, step)
+        + rule_problems(:clean_and_jerk, entry.card.clean_and_jerk, step),
+    ) and every at in 1..listed.size { listed[at - 1].column <= listed[at].column }
+  }
+
   problems = entry.problems
     + rule_problems(:snatch, entry.card.snatch, step)
     + rule_problems(:clean_and_jerk, entry.card.clean_and_jerk, step)
@@ -33,10 +67,18 @@ pub fn judge(entry: Entry, step: Weight) -> Verdict {
 fn rule_problems(event: Event, attempts: [Attempt], step: Weight) -> List<Problem> {
   claim result.is_empty() == is_legal(attempts, step)
 
+  // There's one problem for each violation.
+  claim result.size == rules.violations(attempts, step).size
+  claim every at, violation in rules.violations(attempts, step) {
+    reports(result[at], violation, attempts)
+  }
+
   rules.violations(attempts, step).map(violation => explain(violation, event, attempts, step))
 }
 
 fn explain(violation: Violation, event: Event, attempts: [Attempt], step: Weight) -> Problem {
+  claim reports(result, violation, attempts)
+
   attempt = attempts[violation.attempt]
   call = attempt.calls[violation.call]
   reason = match violation.rule {
