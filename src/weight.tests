@@ -25,3 +25,13 @@ test "a weight is shown without needless zeros" {
 test "a weight that's shown reads back the same" (weight: Weight) {
   expect parse(show(weight)) == weight
 }
+
+test "a weight has the value that the standard library reads" {
+  for whole in ["0", "7", "080", "999999999999999", "1000000000000000", "9223372036854775"] {
+    for fraction in ["", ".0", ".5", ".05", ".25", ".125", ".808", ".1250", ".1251", ".00001"] {
+      text = whole + fraction
+      expect parse(text)
+        == if Kilograms.read(text) is some(exact) { Weight.of(exact) } else { none }
+    }
+  }
+}
