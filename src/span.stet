@@ -1,13 +1,21 @@
+import ./grammar { Piece }
+
 // A piece of a line that knows where it starts. Columns count characters, from 1.
 pub data Span { text: Str, column: Int = 1 }
 
 const blanks = ascii_set(" \t")
+
+// The span, as the grammar sees it.
+pub spec fn Span.piece(self) -> Piece { Piece { text: @text.bytes, column: @column } }
 
 // The column just after the last character.
 pub fn Span.end(self) -> Int { @column + @text.char_count() }
 
 // Splits at the first `separator`, if there is one.
 pub fn Span.cut(self, separator: Ascii) -> (Span, Span?) {
+  claim result.0.piece() == @piece().cut(separator).0
+  claim result.1?.piece() == @piece().cut(separator).1
+
   (text, rest) = @text.cut(separator)
   before = Span { text, column: @column }
   after = rest else return (before, none)
@@ -16,8 +24,17 @@ pub fn Span.cut(self, separator: Ascii) -> (Span, Span?) {
 
 // Splits at each of the separators, and keeps the empty pieces.
 pub fn Span.split(self, separators: AsciiSet) -> List<Span> {
+  claim result.map(span => span.piece()) == @piece().split(separators)
+
   var pieces = List<Span>(), column = @column
-  for text in @text.split_in(separators) {
+  parts = @text.split_in(separators)
+  spec expected = grammar.parts_between(@text, separators)
+  prove parts == expected
+  for at, text in parts {
+    invariant column == @column + grammar.width(expected[..at])
+    invariant pieces.size == at
+    invariant every done in 0..at { pieces[done].piece() == @piece().split(separators)[done] }
+
     piece = Span { text, column }
     pieces.push(piece)
     column = piece.end() + 1
@@ -26,7 +43,11 @@ pub fn Span.split(self, separators: AsciiSet) -> List<Span> {
   pieces
 }
 
-pub fn Span.words(self) -> List<Span> { @split(blanks).filter(piece => not piece.text.is_empty()) }
+pub fn Span.words(self) -> List<Span> {
+  claim result.map(span => span.piece()) == @piece().words()
+
+  @split(blanks).filter(piece => not piece.text.is_empty())
+}
 
 test "pieces keep their columns, counted in characters" {
   (name, some(rest)) = Span { text: "Zoë:  a\tbc>>d" }.cut(':') else panic("there's a colon")
