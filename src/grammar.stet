@@ -1,5 +1,7 @@
 // The notation of README.md, as a specification. Only claims use this, and it calls none of the
 // code that reads a card.
+import ./card { Attempt, Call, Card, Mark }
+import ./weight { grams }
 
 // Some bytes of a line, and the column of the first.
 pub spec data Piece { text: List<u8>, column: Int }
@@ -36,3 +38,67 @@ pub spec fn width(parts: [List<u8>]) -> Int { parts.sum(part => part.char_count(
 const blanks = ascii_set(" \t")
 
 pub spec fn Piece.words(self) -> List<Piece> { @split(blanks).filter(piece => piece.text.size > 0) }
+
+pub spec fn Piece.mark(self) -> Mark? {
+  if @text.last() == '+' { :good } else if @text.last() == '-' { :missed } else { none }
+}
+
+pub spec fn Piece.unmarked(self) -> Piece {
+  if @mark() is none { self } else { Piece { text: @text[..@text.size - 1], column: @column } }
+}
+
+// Where an attempt's declaration and changes are typed.
+pub spec fn Piece.calls(self) -> List<Piece> { @unmarked().split(">") }
+
+// An attempt is weights with a > between them, and then a mark.
+pub spec fn is_attempt(word: Piece) -> Bool {
+  word.mark() is not none and every call in word.calls() { grams(call.text) is not none }
+}
+
+// An event is exactly three words, each an attempt or a dot.
+pub spec fn is_event(event: Piece) -> Bool {
+  event.words().size == 3 and every word in event.words() { word.text == ['.'] or is_attempt(word) }
+}
+
+// What follows the colon is exactly two events, with a | between them.
+pub spec fn is_card(events: Piece) -> Bool {
+  (snatch, some(rest)) = events.cut('|') else return false
+  not rest.text.has('|') and is_event(snatch) and is_event(rest)
+}
+
+pub spec fn spells_call(typed: Piece, call: Call) -> Bool {
+  grams(typed.text) == call.weight.units and typed.column == call.column
+}
+
+// The attempt has the word's mark and all of its weights, in order.
+pub spec fn spells_attempt(word: Piece, attempt: Attempt) -> Bool {
+  word.mark() == attempt.mark
+    and word.calls().size == attempt.calls.size
+    and every at, call in attempt.calls { spells_call(word.calls()[at], call) }
+}
+
+// There's one attempt for each word that is one, in order, and numbered by that word's place.
+pub spec fn spells_event(words: [Piece], attempts: [Attempt]) -> Bool {
+  (every attempt in attempts {
+    words.get(attempt.number - 1) is some(word) and spells_attempt(word, attempt)
+  })
+    and (every at in 1..attempts.size { attempts[at - 1].number < attempts[at].number })
+    and every at, word in words {
+      if is_attempt(word) {
+        any attempt in attempts { attempt.number == at + 1 }
+      }
+    }
+}
+
+// The snatch is before the first |, and the clean and jerk after it. With no |, nothing is read.
+pub spec fn spells_card(events: Piece, card: Card) -> Bool {
+  (snatch, some(rest)) =
+    events.cut('|') else return card.snatch.size + card.clean_and_jerk.size == 0
+  spells_event(snatch.words(), card.snatch)
+    and spells_event(rest.cut('|').0.words(), card.clean_and_jerk)
+}
+
+// What follows the line's first colon.
+pub spec fn events_of(line: [u8]) -> Piece? {
+  Piece { text: line.utf8_lossy().bytes, column: 1 }.cut(':').1
+}

@@ -5,6 +5,7 @@
 // Reading goes on past a mistake wherever it can, so that one run reports them all.
 import unicode
 import ./card { Attempt, Call, Card, Event, Mark, attempts_per_event }
+import ./grammar
 import ./span { Span }
 import ./weight
 
@@ -21,6 +22,14 @@ const not_taken = "."
 const replacement = "\u{fffd}"
 
 pub fn read_entry(line: [u8]) -> Entry {
+  // The card is what was typed, and a line that isn't in the notation has a problem.
+  claim if grammar.events_of(line) is some(typed) {
+    grammar.spells_card(typed, result.card)
+      and (grammar.is_card(typed) or not result.problems.is_empty())
+  } else {
+    not result.problems.is_empty()
+  }
+
   text = line.utf8_lossy()
   (label, some(events)) = Span { text }.cut(':') else {
     problem = Problem { column: 1, reason: "a card starts with the athlete's name and a colon" }
@@ -35,6 +44,10 @@ pub fn read_entry(line: [u8]) -> Entry {
 
 // How an attempt is named in a message, as in "snatch 2".
 pub fn attempt_title(event: Event, number: Int) -> Text { "{event.title} {number}" }
+
+spec fn complains_unless(is_right: Bool, earlier: [Problem], later: [Problem]) -> Bool {
+  if is_right { later.size == earlier.size } else { later.size > earlier.size }
+}
 
 fn read_name(label: Span, edit problems: List<Problem>) -> Text {
   if label.text.chars.all(char => char.is_space() or unicode.is_default_ignorable(char)) {
@@ -51,6 +64,9 @@ fn read_name(label: Span, edit problems: List<Problem>) -> Text {
 }
 
 fn read_card(events: Span, edit problems: List<Problem>) -> Card {
+  claim grammar.spells_card(events.piece(), result)
+  claim complains_unless(grammar.is_card(events.piece()), old problems, problems)
+
   (snatch, some(rest)) = events.cut('|') else {
     reason = "expected a | between the snatch and the clean and jerk"
     problems.push(Problem { column: events.end(), reason })
@@ -69,6 +85,9 @@ fn read_card(events: Span, edit problems: List<Problem>) -> Card {
 }
 
 fn read_event(span: Span, event: Event, edit problems: List<Problem>) -> List<Attempt> {
+  claim grammar.spells_event(span.piece().words(), result)
+  claim complains_unless(grammar.is_event(span.piece()), old problems, problems)
+
   words = span.words()
   if words.size != attempts_per_event {
     var reason = "{event.title}: expected {attempts_per_event} attempts, but found {words.size}"
@@ -77,7 +96,17 @@ fn read_event(span: Span, event: Event, edit problems: List<Problem>) -> List<At
   }
 
   var attempts = List<Attempt>()
+  spec typed = span.piece().words()
+  spec counted = problems
   for index, word in words {
+    invariant grammar.spells_event(typed[..index], attempts)
+    invariant complains_unless(
+      every done in 0..index { typed[done].text == ['.'] or grammar.is_attempt(typed[done]) },
+      counted,
+      problems,
+    )
+
+    prove word.piece() == typed[index]
     if word.text == not_taken { continue }
     if read_attempt(word, event, index + 1, edit problems) is some(attempt) {
       attempts.push(attempt)
@@ -90,10 +119,24 @@ fn read_event(span: Span, event: Event, edit problems: List<Problem>) -> List<At
 fn read_attempt(word: Span, event: Event, number: Int, edit problems: List<Problem>) -> Attempt? {
   // No attempt is dropped silently.
   claim if result is none { problems.size > (old problems).size }
+  claim (result is not none) == grammar.is_attempt(word.piece())
+  claim if result is some(attempt) {
+    attempt.number == number and grammar.spells_attempt(word.piece(), attempt)
+  }
+
+  claim complains_unless(grammar.is_attempt(word.piece()), old problems, problems)
 
   (weights, mark) = split_mark(word)
   var calls = List<Call>(), is_readable = true
-  for piece in weights.split(">") {
+  spec typed = word.piece().calls()
+  for at, piece in weights.split(">") {
+    invariant is_readable == every done in 0..at { weight.grams(typed[done].text) is not none }
+    invariant complains_unless(is_readable, old problems, problems)
+    invariant if is_readable {
+      calls.size == at and every done in 0..at { grammar.spells_call(typed[done], calls[done]) }
+    }
+
+    prove piece.piece() == typed[at]
     if weight.parse(piece.text) is some(amount) {
       calls.push(Call { weight: amount, column: piece.column })
     } else {
@@ -113,6 +156,8 @@ fn read_attempt(word: Span, event: Event, number: Int, edit problems: List<Probl
 }
 
 fn split_mark(word: Span) -> (Span, Mark?) {
+  claim result.0.piece() == word.piece().unmarked() and result.1 == word.piece().mark()
+
   if word.text.strip_suffix("+") is some(text) { return (Span { ..word, text }, :good) }
   if word.text.strip_suffix("-") is some(text) { return (Span { ..word, text }, :missed) }
   (word, none)
