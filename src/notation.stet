@@ -6,6 +6,7 @@
 import unicode
 import ./card { Attempt, Call, Card, Event, Mark, attempts_per_event }
 import ./grammar
+import ./mistakes
 import ./span { Span }
 import ./weight
 
@@ -21,6 +22,8 @@ const not_taken = "."
 // What `utf8_lossy` puts in place of bytes that aren't UTF-8.
 const replacement = "\u{fffd}"
 
+pub spec fn columns(problems: [Problem]) -> List<Int> { problems.map(problem => problem.column) }
+
 pub fn read_entry(line: [u8]) -> Entry {
   // The card is what was typed, and a line that isn't in the notation has a problem.
   claim if grammar.events_of(line) is some(typed) {
@@ -29,6 +32,9 @@ pub fn read_entry(line: [u8]) -> Entry {
   } else {
     not result.problems.is_empty()
   }
+
+  // There's a problem at each typing mistake, and no other.
+  claim columns(result.problems) == mistakes.in_line(line)
 
   text = line.utf8_lossy()
   (label, some(events)) = Span { text }.cut(':') else {
@@ -45,11 +51,10 @@ pub fn read_entry(line: [u8]) -> Entry {
 // How an attempt is named in a message, as in "snatch 2".
 pub fn attempt_title(event: Event, number: Int) -> Text { "{event.title} {number}" }
 
-spec fn complains_unless(is_right: Bool, earlier: [Problem], later: [Problem]) -> Bool {
-  if is_right { later.size == earlier.size } else { later.size > earlier.size }
-}
-
 fn read_name(label: Span, edit problems: List<Problem>) -> Text {
+  proved require label.column == 1
+  claim columns(problems) == columns(old problems) + mistakes.in_name(label.text)
+
   if label.text.chars.all(char => char.is_space() or unicode.is_default_ignorable(char)) {
     problems.push(Problem { column: 1, reason: "the athlete's name is missing" })
     return ""
@@ -65,7 +70,7 @@ fn read_name(label: Span, edit problems: List<Problem>) -> Text {
 
 fn read_card(events: Span, edit problems: List<Problem>) -> Card {
   claim grammar.spells_card(events.piece(), result)
-  claim complains_unless(grammar.is_card(events.piece()), old problems, problems)
+  claim columns(problems) == columns(old problems) + mistakes.in_card(events.piece())
 
   (snatch, some(rest)) = events.cut('|') else {
     reason = "expected a | between the snatch and the clean and jerk"
@@ -86,7 +91,7 @@ fn read_card(events: Span, edit problems: List<Problem>) -> Card {
 
 fn read_event(span: Span, event: Event, edit problems: List<Problem>) -> List<Attempt> {
   claim grammar.spells_event(span.piece().words(), result)
-  claim complains_unless(grammar.is_event(span.piece()), old problems, problems)
+  claim columns(problems) == columns(old problems) + mistakes.in_event(span.piece())
 
   words = span.words()
   if words.size != attempts_per_event {
@@ -100,11 +105,7 @@ fn read_event(span: Span, event: Event, edit problems: List<Problem>) -> List<At
   spec counted = problems
   for index, word in words {
     invariant grammar.spells_event(typed[..index], attempts)
-    invariant complains_unless(
-      every done in 0..index { typed[done].text == ['.'] or grammar.is_attempt(typed[done]) },
-      counted,
-      problems,
-    )
+    invariant columns(problems) == columns(counted) + mistakes.in_words(typed[..index])
 
     prove word.piece() == typed[index]
     if word.text == not_taken { continue }
@@ -124,14 +125,14 @@ fn read_attempt(word: Span, event: Event, number: Int, edit problems: List<Probl
     attempt.number == number and grammar.spells_attempt(word.piece(), attempt)
   }
 
-  claim complains_unless(grammar.is_attempt(word.piece()), old problems, problems)
+  claim columns(problems) == columns(old problems) + mistakes.in_attempt(word.piece())
 
   (weights, mark) = split_mark(word)
   var calls = List<Call>(), is_readable = true
   spec typed = word.piece().calls()
   for at, piece in weights.split(">") {
     invariant is_readable == every done in 0..at { weight.grams(typed[done].text) is not none }
-    invariant complains_unless(is_readable, old problems, problems)
+    invariant columns(problems) == columns(old problems) + mistakes.in_calls(typed[..at])
     invariant if is_readable {
       calls.size == at and every done in 0..at { grammar.spells_call(typed[done], calls[done]) }
     }

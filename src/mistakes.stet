@@ -1,0 +1,57 @@
+// The columns at which a line's typing mistakes have to be reported. Like the grammar, this is only
+// for claims.
+import unicode
+import ./grammar { Piece }
+import ./weight { grams }
+
+// Where each weight that can't be read starts.
+pub spec fn in_calls(calls: [Piece]) -> List<Int> {
+  calls.filter(call => grams(call.text) is none).map(call => call.column)
+}
+
+// A missing mark is reported where it should have been.
+pub spec fn in_attempt(word: Piece) -> List<Int> {
+  claim (result.size == 0) == grammar.is_attempt(word)
+
+  in_calls(word.calls()) + if word.mark() is none { [word.end()] } else { [] }
+}
+
+pub spec fn in_words(words: [Piece]) -> List<Int> {
+  claim (result.size == 0) == every word in words { word.text == ['.'] or grammar.is_attempt(word) }
+
+  words.flat_map(word => if word.text == ['.'] { [] } else { in_attempt(word) })
+}
+
+// Too many attempts are reported at the fourth, and too few where the event ends.
+pub spec fn in_event(event: Piece) -> List<Int> {
+  claim (result.size == 0) == grammar.is_event(event)
+
+  words = event.words()
+  if words.size == 3 { return in_words(words) }
+  [if words.size > 3 { words[3].column } else { event.end() }] + in_words(words)
+}
+
+// A missing | is reported where the line ends, and a second one where it stands.
+pub spec fn in_card(events: Piece) -> List<Int> {
+  claim (result.size == 0) == grammar.is_card(events)
+
+  (snatch, some(rest)) = events.cut('|') else return [events.end()]
+  (clean_and_jerk, extra) = rest.cut('|')
+  in_events = in_event(snatch) + in_event(clean_and_jerk)
+  if extra is none { in_events } else { [clean_and_jerk.end()] + in_events }
+}
+
+// A name needs a character that can be seen, and none that couldn't be decoded.
+pub spec fn in_name(name: Str) -> List<Int> {
+  if every char in name.chars { char.is_space() or unicode.is_default_ignorable(char) } {
+    return [1]
+  }
+
+  at = name.bytes.find_bytes("\u{fffd}") else return []
+  [1 + name.bytes[..at].char_count()]
+}
+
+pub spec fn in_line(line: [u8]) -> List<Int> {
+  events = grammar.events_of(line) else return [1]
+  in_name(line.utf8_lossy().cut(':').0) + in_card(events)
+}
