@@ -13,8 +13,43 @@ type Row { line: Int, entry: Entry }
 
 const byte_order_mark = "\u{feff}"
 
+spec fn lines_of(input: [u8]) -> List<List<u8>> {
+  (if input.starts_with([0xef, 0xbb, 0xbf]) { input[3..] } else { input }).line_list()
+}
+
+// The numbers of the lines that aren't blank.
+spec fn card_lines(lines: [List<u8>]) -> List<Int> {
+  last = lines.last() else return []
+  card_lines(lines[..lines.size - 1]) + if last.trim().size == 0 { [] } else { [lines.size] }
+}
+
+spec fn is_same_athlete(name: Str, other: Str) -> Bool {
+  athlete_key(name) is some(key) and athlete_key(other) == key
+}
+
+spec fn is_repeated(names: [Text], at: Int) -> Bool {
+  name = names.get(at) else return false
+  any other_at, other in names { other_at != at and is_same_athlete(name, other) }
+}
+
 // Judges the cards in the order of their lines.
 pub fn check(input: [u8], step: Weight) -> List<Outcome> {
+  // Each line that isn't blank gets one result, in order.
+  claim result.map(outcome => outcome.line) == card_lines(lines_of(input))
+
+  // My result is that of my line alone, whatever is on the others, unless one has my name.
+  claim every at, outcome in result {
+    lines_of(input).get(outcome.line - 1) is some(line)
+      and if notation.read_entry(line) returns entry {
+        outcome.name == entry.name
+          and if is_repeated(result.map(each => each.name), at) {
+            outcome.verdict is :rejected(_)
+          } else {
+            if verdict.judge(entry, step) returns alone { outcome.verdict == alone }
+          }
+      }
+  }
+
   var rows = read_rows(input)
   flag_repeated_names(edit rows)
   rows.map(row => Outcome {
@@ -24,10 +59,23 @@ pub fn check(input: [u8], step: Weight) -> List<Outcome> {
   })
 }
 
+spec fn is_read_from(lines: [List<u8>], row: Row) -> Bool {
+  line = lines.get(row.line - 1) else return false
+  line.size <= Size.max_items()
+    and notation.read_entry(line) returns _
+    and notation.read_entry(line) == row.entry
+}
+
 // Every line that isn't blank is a card.
 fn read_rows(input: [u8]) -> List<Row> {
+  claim result.map(row => row.line) == card_lines(lines_of(input))
+  claim every row in result { is_read_from(lines_of(input), row) }
+
   var rows = List<Row>()
   for index, line in (input.strip_prefix(byte_order_mark) else input).lines() {
+    invariant rows.map(row => row.line) == card_lines(lines_of(input)[..index])
+    invariant every row in rows { is_read_from(lines_of(input), row) }
+
     if line.trim().is_empty() { continue }
     rows.push(Row { line: index + 1, entry: notation.read_entry(line) })
   }
@@ -35,12 +83,56 @@ fn read_rows(input: [u8]) -> List<Row> {
   rows
 }
 
+// Whether `now` is `was`, with one more problem at the name if it's flagged.
+spec fn is_marked(was: Row, now: Row, is_flagged: Bool) -> Bool {
+  now.line == was.line
+    and now.entry.name == was.entry.name
+    and now.entry.card == was.entry.card
+    and if is_flagged {
+      now.entry.problems.last() is some(flag)
+        and flag.column == 1
+        and now.entry.problems == was.entry.problems + [flag]
+    } else {
+      now.entry.problems == was.entry.problems
+    }
+}
+
 // A second card would be three more attempts. Nothing says which card is right, so each is flagged.
 fn flag_repeated_names(edit rows: [Row]) {
+  claim every at, row in rows {
+    is_marked((old rows)[at], row, is_repeated((old rows).map(each => each.entry.name), at))
+  }
+
+  spec names = rows.map(row => row.entry.name)
   var first_rows = Map<Text, Int>(), repeated = Set<Int>()
   for at in 0..rows.size {
-    if rows[at].entry.name.is_empty() { continue }
-    first = first_rows.get_or_insert(athlete_key(rows[at].entry.name), at)
+    invariant every key, row in first_rows { 0 <= row < at and athlete_key(names[row]) == key }
+    invariant every row in 0..at {
+      if athlete_key(names[row]) is some(key) { first_rows.has(key) }
+    }
+
+    invariant every row: Int {
+      if repeated.has(row) { 0 <= row < at and is_repeated(names, row) }
+    }
+
+    invariant every row in 0..at {
+      if athlete_key(names[row]) is some(key) and first_rows.get(key) is some(first) {
+        first == row or repeated.has(first)
+      }
+    }
+
+    invariant every row in 0..rows.size {
+      is_marked(
+        (old rows)[row],
+        rows[row],
+        row < at
+          and athlete_key(names[row]) is some(key)
+          and (first_rows.get(key) != row or repeated.has(row)),
+      )
+    }
+
+    key = athlete_key(rows[at].entry.name) else continue
+    first = first_rows.get_or_insert(key, at)
     if first == at { continue }
     rows[at].entry.problems.push(other_card(rows[first].line))
     if repeated.add(first) { rows[first].entry.problems.push(other_card(rows[at].line)) }
@@ -48,7 +140,9 @@ fn flag_repeated_names(edit rows: [Row]) {
 }
 
 // Ignores case and invisible characters, such as the byte-order mark where two files were joined.
-fn athlete_key(name: Str) -> Text {
+// A card with no name is nobody's.
+fn athlete_key(name: Str) -> Text? {
+  if name.is_empty() { return none }
   visible = unicode.split_where(name, char => unicode.is_default_ignorable(char))
   if visible.size == 1 { return unicode.name_key(name) }
 
