@@ -92,8 +92,7 @@ pub spec fn spells_event(words: [Piece], attempts: [Attempt]) -> Bool {
 
 // The snatch is before the first |, and the clean and jerk after it. With no |, nothing is read.
 pub spec fn spells_card(events: Piece, card: Card) -> Bool {
-  (snatch, some(rest)) =
-    events.cut('|') else return card.snatch.size + card.clean_and_jerk.size == 0
+  (snatch, some(rest)) = events.cut('|') else return has_no_attempts(card)
   spells_event(snatch.words(), card.snatch)
     and spells_event(rest.cut('|').0.words(), card.clean_and_jerk)
 }
@@ -102,3 +101,11 @@ pub spec fn spells_card(events: Piece, card: Card) -> Bool {
 pub spec fn events_of(line: [u8]) -> Piece? {
   Piece { text: line.utf8_lossy().bytes, column: 1 }.cut(':').1
 }
+
+// With no colon, nothing is read.
+pub spec fn spells_line(line: [u8], card: Card) -> Bool {
+  events = events_of(line) else return has_no_attempts(card)
+  spells_card(events, card)
+}
+
+spec fn has_no_attempts(card: Card) -> Bool { card.snatch.size + card.clean_and_jerk.size == 0 }

@@ -25,12 +25,12 @@ const replacement = "\u{fffd}"
 pub spec fn columns(problems: [Problem]) -> List<Int> { problems.map(problem => problem.column) }
 
 pub fn read_entry(line: [u8]) -> Entry {
-  // The card is what was typed, and a line that isn't in the notation has a problem.
-  claim if grammar.events_of(line) is some(typed) {
-    grammar.spells_card(typed, result.card)
-      and (grammar.is_card(typed) or not result.problems.is_empty())
-  } else {
-    not result.problems.is_empty()
+  // The card is what was typed.
+  claim grammar.spells_line(line, result.card)
+
+  // Nothing outside the notation gets through.
+  claim if result.problems.is_empty() {
+    grammar.events_of(line) is some(typed) and grammar.is_card(typed)
   }
 
   // There's a problem at each typing mistake, and no other.

@@ -1,7 +1,9 @@
 // A whole file of cards, and the result that's printed for each.
 import printf
 import unicode
-import ./card { Event, Score }
+import ./card { Card, Event, Score }
+import ./grammar
+import ./mistakes
 import ./notation { Entry, Problem }
 import ./verdict { Verdict }
 import ./weight { Weight }
@@ -32,10 +34,24 @@ spec fn is_repeated(names: [Text], at: Int) -> Bool {
   any other_at, other in names { other_at != at and is_same_athlete(name, other) }
 }
 
+// Whether the verdict is right for what was typed. A repeated name is a mistake at column 1.
+spec fn is_right(given: Verdict, line: [u8], has_namesake: Bool, step: Weight) -> Bool {
+  columns = mistakes.in_line(line) + if has_namesake { [1] } else { [] }
+  any card: Card {
+    grammar.spells_line(line, card) and verdict.is_fair(given, card, columns, step)
+  }
+}
+
 // Judges the cards in the order of their lines.
 pub fn check(input: [u8], step: Weight) -> List<Outcome> {
   // Each line that isn't blank gets one result, in order.
   claim result.map(outcome => outcome.line) == card_lines(lines_of(input))
+
+  // Each result follows the rules, for the text of its line.
+  claim every at, outcome in result {
+    lines_of(input).get(outcome.line - 1) is some(line)
+      and is_right(outcome.verdict, line, is_repeated(result.map(each => each.name), at), step)
+  }
 
   // My result is that of my line alone, whatever is on the others, unless one has my name.
   claim every at, outcome in result {

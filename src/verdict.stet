@@ -1,5 +1,5 @@
 // Decides whether a card is scored or rejected, and words the reasons.
-import ./card { Attempt, Event, Score, is_best }
+import ./card { Attempt, Card, Event, Score, is_best }
 import ./notation { Entry, Problem }
 import ./rules { Violation }
 import ./weight { Weight }
@@ -29,6 +29,23 @@ spec fn reports_all(problems: [Problem], attempts: [Attempt], step: Weight) -> B
   }
 }
 
+// Rules 1 to 6 of NOTES.md, for a card that has typing mistakes at these columns.
+pub spec fn is_fair(verdict: Verdict, card: Card, mistakes: [Int], step: Weight) -> Bool {
+  is_clean =
+    mistakes.size == 0 and is_legal(card.snatch, step) and is_legal(card.clean_and_jerk, step)
+  match verdict {
+    :scored(score) => is_clean
+      and is_best(score.snatch, card.snatch)
+      and is_best(score.clean_and_jerk, card.clean_and_jerk)
+    :rejected(listed) => not is_clean
+      and reports_all(listed, card.snatch, step)
+      and reports_all(listed, card.clean_and_jerk, step)
+      and every column in mistakes {
+        any problem in listed { problem.column == column }
+      }
+  }
+}
+
 // An attempt that couldn't be read isn't on the card, so the next is compared with the one before.
 // That can't raise a false alarm, since on a legal card the minimum never falls.
 pub fn judge(entry: Entry, step: Weight) -> Verdict {
@@ -41,11 +58,7 @@ pub fn judge(entry: Entry, step: Weight) -> Verdict {
       and is_best(score.clean_and_jerk, entry.card.clean_and_jerk)
   }
 
-  // No broken rule goes unreported.
-  claim if result is :rejected(listed) {
-    reports_all(listed, entry.card.snatch, step)
-      and reports_all(listed, entry.card.clean_and_jerk, step)
-  }
+  claim is_fair(result, entry.card, notation.columns(entry.problems), step)
 
   // Each mistake and each broken rule is listed once, from left to right, and nothing else is.
   claim if result is :rejected(listed) {
