@@ -28,6 +28,26 @@ data Options {
 Options is cli.Cli { file as "FILE", step as "-s --step KG" }
 
 fn main() -> u8 {
+  // What's checked is all that was read, with the step that was asked for.
+  claim before sheet.check(cards, rise) {
+    (any io.Reader.read_all returned contents { contents == cards })
+      and any cli.read<Options>(_, _, _, _, _) returned given {
+        weight.grams(given.step) == rise.units
+      }
+  }
+
+  // What's printed is what came of that check, and it's printed once.
+  claim before print_results(printed) { last sheet.check returned checked and checked == printed }
+  claim print_results.calls.size <= 1
+  claim never uses Stdout except [print_results, cli.read, cli.report]
+
+  // After a check, the exit code says whether the results were lost, or else a card was rejected.
+  claim (result == 3) == print_results failed _
+  claim after sheet.check(_, _) returned _ { print_results called }
+  claim every print_results(printed) returned _ {
+    result == if every outcome in printed { outcome.verdict is :scored(_) } { 0 } else { 1 }
+  }
+
   options = cli.read<Options>("liftcheck", reject_repeats: true) catch e { return cli.report(e) }
   step = weight.parse(options.step) else return cli.report(
     cli.invalid("liftcheck", "--step must be {system.unquoted_line(weight.description)}")
@@ -42,10 +62,18 @@ fn main() -> u8 {
     for error in outcome.errors(options.file.text()) { io.print_error(error) }
   }
 
-  io.with_stdout(add => for outcome in outcomes { add("{outcome.summary()}\n") }) catch e {
+  print_results(outcomes) catch e {
     return io.report(Exit.cannot_write.code, "liftcheck: the results are incomplete: {e}")
   }
 
   is_any_rejected = outcomes.any(outcome => outcome.verdict is :rejected(_))
   if is_any_rejected { Exit.some_rejected.code } else { Exit.all_accepted.code }
+}
+
+fn print_results(outcomes: [sheet.Outcome]) {
+  claim if succeeds {
+    io.printed() == outcomes.flat_map(outcome => "{outcome.summary()}\n".bytes)
+  }
+
+  io.with_stdout(add => for outcome in outcomes { add("{outcome.summary()}\n") })
 }
