@@ -1,3 +1,5 @@
+import ./referee
+
 fn errors_in(cards: [Str]) -> List<Text> {
   check(cards.join("\n"), 1).flat_map(outcome => outcome.errors("meet"))
 }
@@ -37,7 +39,10 @@ test "two cards with no name aren't taken for one athlete's" {
     == ["meet:1:1: the athlete's name is missing", "meet:2:1: the athlete's name is missing"]
 }
 
-test "a damaged card is still reported, with each error inside its line" (position: u8, byte: u8?) {
+test "a damaged card is scored for what it says, or has errors in its line" (
+  position: u8,
+  byte: u8?,
+) {
   var input = copy "Zoë: 80+ 82.5>84- . | 100+ 105>106>107+ 110-".bytes
   at = Int(position) % input.size
   if byte is some(damage) { input[at] = damage } else { input.truncate(at + 1) }
@@ -45,8 +50,11 @@ test "a damaged card is still reported, with each error inside its line" (positi
   outcomes = check(input, 1)
   expect not outcomes.is_empty()
   for outcome in outcomes {
+    line = input.lines()[outcome.line - 1]
+    referee.expect_agreement(line, outcome)
+
     :rejected(problems) = outcome.verdict else continue
-    length = input.lines()[outcome.line - 1].utf8_lossy().char_count()
+    length = line.utf8_lossy().char_count()
     expect not problems.is_empty() and problems.all(problem => 1 <= problem.column <= length + 1)
   }
 }
