@@ -34,6 +34,18 @@ test "an accent or a lot number tells two athletes apart" {
   expect errors_in(["Zoë Lee: . . . | . . .", "{other}: . . . | . . ."]).is_empty()
 }
 
+test "somebody whose name is only like mine doesn't cost me my total" {
+  other = each("AnnLee", "Ann\u{200b}Lee", "An nLee", "Lee Ann", "Ann", "Ann Le", "Ann-Lee", "")
+  outcomes = check("{other}: 80+ 79+ . | . . .\nAnn Lee: 80+ . . | 100+ . .", 1)
+  expect outcomes[1].summary() == "Ann Lee: 180 (snatch 80, clean and jerk 100)"
+}
+
+test "the heaviest total is printed exactly" {
+  top = "999999999999999.999"
+  expect check("A: {top}+ . . | {top}+ . .", 1)[0].summary()
+    == "A: 1999999999999999.998 (snatch {top}, clean and jerk {top})"
+}
+
 test "two cards with no name aren't taken for one athlete's" {
   expect errors_in([": . . . | . . .", ": . . . | . . ."])
     == ["meet:1:1: the athlete's name is missing", "meet:2:1: the athlete's name is missing"]
