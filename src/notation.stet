@@ -104,6 +104,7 @@ fn read_event(span: Span, event: Event, edit problems: List<Problem>) -> List<At
   spec typed = span.piece().words()
   spec counted = problems
   for index, word in words {
+    // Each word so far has become an attempt, or had its mistakes reported, or was a dot.
     invariant grammar.spells_event(typed[..index], attempts)
     invariant columns(problems) == columns(counted) + mistakes.in_words(typed[..index])
 

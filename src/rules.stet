@@ -45,6 +45,7 @@ pub fn violations(attempts: [Attempt], step: Weight) -> List<Violation> {
 
   var found = List<Violation>()
   for at, attempt in attempts {
+    // They're found in order, so the next one is always new.
     invariant every seen in found { seen.attempt < at }
 
     for index, call in attempt.calls {
