@@ -122,6 +122,7 @@ fn flag_repeated_names(edit rows: [Row]) {
   spec names = rows.map(row => row.entry.name)
   var first_rows = Map<Text, Int>(), repeated = Set<Int>()
   for at in 0..rows.size {
+    // Of the rows so far, the map has each athlete's first, and the set has it if another followed.
     invariant every key, row in first_rows { 0 <= row < at and athlete_key(names[row]) == key }
     invariant every row in 0..at {
       if athlete_key(names[row]) is some(key) { first_rows.has(key) }
