@@ -18,6 +18,11 @@ test "a name is the same whatever its case, spacing, encoding or invisible chara
   expect errors_in(["Zoë Lee: . . . | . . .", "{other}: . . . | . . ."]).size == 2
 }
 
+test "a Turkish name is the same in capitals" {
+  (name, capitals) = each(("Halil Mutlu", "HALİL MUTLU"), ("Işık", "IŞIK"))
+  expect errors_in(["{name}: 80+ . . | 100+ . .", "{capitals}: 90+ . . | 110+ . ."]).size == 2
+}
+
 test "an invisible character changes no name, wherever it's put" {
   name = " Zoe\u{308}  Lee ".char_list()
   at = each(0..=name.size)
