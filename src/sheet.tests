@@ -1,3 +1,4 @@
+import unicode
 import ./referee
 
 fn errors_in(cards: [Str]) -> List<Text> {
@@ -16,6 +17,34 @@ test "all of an athlete's cards are rejected if there's more than one" {
 test "a name is the same whatever its case, spacing, encoding or invisible characters" {
   other = each("ZOË LEE", " Zoë \t Lee ", "Zoe\u{308} Lee", "\u{feff}Zoë Lee")
   expect errors_in(["Zoë Lee: . . . | . . .", "{other}: . . . | . . ."]).size == 2
+}
+
+// The characters that Unicode has, and that pass the filter.
+fn chars_where(is_wanted: fn(Char) -> Bool) -> List<Char> {
+  var chars = List<Char>()
+  for code in 0..=0x10ffff {
+    if Char.of(u32(code)) is some(char) and is_wanted(char) { chars.push(char) }
+  }
+
+  chars
+}
+
+fn is_one_athlete(name: Str, other: Str) -> Bool {
+  errors = errors_in(["{name}: . . . | . . .", "{other}: . . . | . . ."])
+  errors.count(error => error.contains("has another card")) == 2
+}
+
+test "changing the case of any letter changes no name" {
+  letters = chars_where(char => unicode.lower_char(char) != unicode.upper_char(char))
+  expect letters.size > 2000
+
+  exceptions = letters.filter(letter => {
+    name = "A{letter}n"
+    others = [unicode.lower(name), unicode.upper(name), "A{unicode.lower_char(letter)}n"]
+    not others.all(other => is_one_athlete(name, other))
+  })
+
+  expect exceptions == []
 }
 
 test "a Turkish name is the same in capitals" {
