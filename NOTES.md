@@ -5,6 +5,7 @@
 - **May a change go down?** SPEC.md only compares it with the previous attempt, so it may, as far as that attempt allows.
 - **May an athlete take fewer than three attempts?** It's taken that they may, but the card has to say so, so that a forgotten attempt isn't taken for a withdrawal.
 - **May two cards have the same name?** That would give one athlete six attempts in an event, and nothing says which card is right, so both are rejected.
+- **Are "Sıla" and "Sila" one athlete?** Both can be "SILA" in capitals, so they're taken to be, like "Strauß" and "Strauss". If they're two people, both are rejected until something is added to a name.
 
 ## Rules that must always hold
 1. A card with a third change on one attempt is rejected.
@@ -22,7 +23,7 @@
 - A change to the same weight counts as a change. Each change after the second is an error of its own.
 - After an attempt that wasn't taken or can't be read, the next is compared with the one before it.
 - An attempt that can't be read isn't checked against the rules until it's mended, nor is a line with no colon or no `|`, or anything after a second `|`.
-- Names are the same if they differ only in case, the amount of spacing, invisible characters or how an accent is encoded. A name can't contain a colon, and one that's only spaces and invisible characters is missing.
+- Names are the same if they differ only in case, the amount of spacing, invisible characters or how an accent is encoded. The Turkish İ and ı count as i. A name can't contain a colon, and one that's only spaces and invisible characters is missing.
 - Results are in the order of the file. A card with no name is listed as `(line N)`, and an empty file is accepted.
 - The file is UTF-8, with LF or CR LF line endings and an optional byte-order mark. Columns count characters from 1, and a tab is one.
 - Control characters from a card are printed as U+FFFD.

@@ -161,10 +161,18 @@ fn flag_repeated_names(edit rows: [Row]) {
 fn athlete_key(name: Str) -> Text? {
   if name.is_empty() { return none }
   visible = unicode.split_where(name, char => unicode.is_default_ignorable(char))
-  if visible.size == 1 { return unicode.name_key(name) }
+  if visible.size == 1 { return without_case(name) }
 
   // Taking a character out can bring two spaces together.
-  unicode.name_key(unicode.words(visible.join("")).join(" "))
+  without_case(unicode.words(visible.join("")).join(" "))
+}
+
+// Turkish pairs i with İ and ı with I, and other languages pair i with I, so all four are one
+// letter here. `name_key` leaves ı as it is, and turns İ into an i with a combining dot.
+fn without_case(name: Str) -> Text {
+  key = unicode.name_key(name)
+  if key.is_ascii() { return key }
+  unicode.nfd(key).replace("ı", "i").replace("i\u{307}", "i")
 }
 
 fn other_card(line: Int) -> Problem {

@@ -63,6 +63,11 @@ test "an invisible character changes no name, wherever it's put" {
   expect errors_in(["Zoë Lee: . . . | . . .", "{other}: . . . | . . ."]).size == 2
 }
 
+test "only an i loses its dot, and it keeps any other accent" {
+  (name, other) = each(("Żak", "Zak"), ("Rėza", "Reza"), ("Ína", "Ina"), ("Işık", "Isik"))
+  expect not is_one_athlete(name, other)
+}
+
 test "an accent or a lot number tells two athletes apart" {
   other = each("Zoe Lee", "Zoë Lee #12")
   expect errors_in(["Zoë Lee: . . . | . . .", "{other}: . . . | . . ."]).is_empty()
