@@ -25,6 +25,7 @@ test "a card needs a readable name" {
   expect problems_in("80+ . . | . . .") == ["1: a card starts with the athlete's name and a colon"]
   expect problems_in(" : . . . | . . .") == ["1: the athlete's name is missing"]
   expect problems_in("\u{feff} \u{200b}: . . . | . . .") == ["1: the athlete's name is missing"]
+  expect problems_in("\u{7f}: . . . | . . .") == ["1: the athlete's name is missing"]
   expect problems_in(concat(["Zo", [0xeb], ": . . . | . . ."])) == ["3: the name isn't valid UTF-8"]
 }
 

@@ -63,6 +63,10 @@ test "an invisible character changes no name, wherever it's put" {
   expect errors_in(["Zoë Lee: . . . | . . .", "{other}: . . . | . . ."]).size == 2
 }
 
+test "a control character doesn't hide a second card" {
+  expect is_one_athlete("Ann", each("\u{1a}Ann", "Ann\u{7f}"))
+}
+
 test "only an i loses its dot, and it keeps any other accent" {
   (name, other) = each(("Żak", "Zak"), ("Rėza", "Reza"), ("Ína", "Ina"), ("Işık", "Isik"))
   expect not is_one_athlete(name, other)
