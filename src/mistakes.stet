@@ -41,9 +41,11 @@ pub spec fn in_card(events: Piece) -> List<Int> {
   if extra is none { in_events } else { [clean_and_jerk.end()] + in_events }
 }
 
+spec fn is_empty_space(char: Char) -> Bool { char.is_space() or unicode.is_default_ignorable(char) }
+
 // A name needs a character that can be seen, and none that couldn't be decoded.
 pub spec fn in_name(name: Str) -> List<Int> {
-  if every char in name.chars { char.is_space() or unicode.is_default_ignorable(char) } {
+  if every char in name.chars { is_empty_space(char) or unicode.category(char) == :control } {
     return [1]
   }
 

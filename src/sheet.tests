@@ -63,6 +63,25 @@ test "an invisible character changes no name, wherever it's put" {
   expect errors_in(["Zoë Lee: . . . | . . .", "{other}: . . . | . . ."]).size == 2
 }
 
+test "no character that can't be seen makes a name, or tells two apart" {
+  unseen = chars_where(char => {
+    char != '\n'
+      and (char.is_space()
+        or unicode.is_default_ignorable(char)
+        or unicode.category(char) == :control)
+  })
+
+  expect unseen.size > 4000
+
+  exceptions = unseen.filter(char => {
+    not is_one_athlete("Ann Lee", "{char}Ann {char} Lee{char}")
+      or is_one_athlete("AnnLee", "Ann{char}Lee") == char.is_space()
+      or errors_in(["{char}: . . . | . . ."]) != ["meet:1:1: the athlete's name is missing"]
+  })
+
+  expect exceptions.map(char => Int(char)) == []
+}
+
 test "a control character doesn't hide a second card" {
   expect is_one_athlete("Ann", each("\u{1a}Ann", "Ann\u{7f}"))
 }
