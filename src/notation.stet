@@ -51,11 +51,16 @@ pub fn read_entry(line: [u8]) -> Entry {
 // How an attempt is named in a message, as in "snatch 2".
 pub fn attempt_title(event: Event, number: Int) -> Text { "{event.title} {number}" }
 
+// Whether the character shows nothing, not even a gap.
+pub fn is_invisible(char: Char) -> Bool {
+  unicode.is_default_ignorable(char) or (unicode.category(char) == :control and not char.is_space())
+}
+
 fn read_name(label: Span, edit problems: List<Problem>) -> Text {
   proved require label.column == 1
   claim columns(problems) == columns(old problems) + mistakes.in_name(label.text)
 
-  if label.text.chars.all(char => char.is_space() or unicode.is_default_ignorable(char)) {
+  if label.text.chars.all(char => char.is_space() or is_invisible(char)) {
     problems.push(Problem { column: 1, reason: "the athlete's name is missing" })
     return ""
   }

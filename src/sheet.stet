@@ -160,7 +160,7 @@ fn flag_repeated_names(edit rows: [Row]) {
 // A card with no name is nobody's.
 fn athlete_key(name: Str) -> Text? {
   if name.is_empty() { return none }
-  visible = unicode.split_where(name, char => unicode.is_default_ignorable(char))
+  visible = unicode.split_where(name, char => notation.is_invisible(char))
   if visible.size == 1 { return without_case(name) }
 
   // Taking a character out can bring two spaces together.
