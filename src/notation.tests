@@ -29,6 +29,12 @@ test "a card needs a readable name" {
   expect problems_in(concat(["Zo", [0xeb], ": . . . | . . ."])) == ["3: the name isn't valid UTF-8"]
 }
 
+test "a replacement character is valid UTF-8, like any other" {
+  expect problems_in("Zo\u{fffd}: . . . | . . .").is_empty()
+  expect problems_in(concat(["\u{fffd}o", [0xeb], ": . . . | . . ."]))
+    == ["3: the name isn't valid UTF-8"]
+}
+
 test "a card has exactly two events" {
   expect problems_in("A: . . .") == ["9: expected a | between the snatch and the clean and jerk"]
   expect problems_in("A: . . . | . . . | . . .") == ["18: a card has only two events"]
