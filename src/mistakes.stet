@@ -43,17 +43,17 @@ pub spec fn in_card(events: Piece) -> List<Int> {
 
 spec fn is_empty_space(char: Char) -> Bool { char.is_space() or unicode.is_default_ignorable(char) }
 
-// A name needs a character that can be seen, and none that couldn't be decoded.
-pub spec fn in_name(name: Str) -> List<Int> {
-  if every char in name.chars { is_empty_space(char) or unicode.category(char) == :control } {
-    return [1]
+// A name has to be UTF-8, and needs a character that can be seen.
+pub spec fn in_name(typed: [u8]) -> List<Int> {
+  if typed.find_invalid_utf8() is some(at) { return [1 + typed[..at].char_count()] }
+  is_missing = every char in typed.utf8_lossy().chars {
+    is_empty_space(char) or unicode.category(char) == :control
   }
 
-  at = name.bytes.find_bytes("\u{fffd}") else return []
-  [1 + name.bytes[..at].char_count()]
+  if is_missing { [1] } else { [] }
 }
 
 pub spec fn in_line(line: [u8]) -> List<Int> {
   events = grammar.events_of(line) else return [1]
-  in_name(line.utf8_lossy().cut(':').0) + in_card(events)
+  in_name(line.cut(':').0) + in_card(events)
 }
