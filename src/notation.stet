@@ -19,9 +19,6 @@ pub data Entry { name: Text, card: Card, problems: List<Problem> }
 
 const not_taken = "."
 
-// What `utf8_lossy` puts in place of bytes that aren't UTF-8.
-const replacement = "\u{fffd}"
-
 pub spec fn columns(problems: [Problem]) -> List<Int> { problems.map(problem => problem.column) }
 
 pub fn read_entry(line: [u8]) -> Entry {
@@ -37,13 +34,13 @@ pub fn read_entry(line: [u8]) -> Entry {
   claim columns(result.problems) == mistakes.in_line(line)
 
   text = line.utf8_lossy()
-  (label, some(events)) = Span { text }.cut(':') else {
+  (_, some(events)) = Span { text }.cut(':') else {
     problem = Problem { column: 1, reason: "a card starts with the athlete's name and a colon" }
     return Entry { name: "", card: Card { snatch: [], clean_and_jerk: [] }, problems: [problem] }
   }
 
   var problems = List<Problem>()
-  name = read_name(label, edit problems)
+  name = read_name(line.cut(':').0, edit problems)
   card = read_card(events, edit problems)
   Entry { name, card, problems }
 }
@@ -56,21 +53,19 @@ pub fn is_invisible(char: Char) -> Bool {
   unicode.is_default_ignorable(char) or (unicode.category(char) == :control and not char.is_space())
 }
 
-fn read_name(label: Span, edit problems: List<Problem>) -> Text {
-  proved require label.column == 1
-  claim columns(problems) == columns(old problems) + mistakes.in_name(label.text)
+fn read_name(typed: [u8], edit problems: List<Problem>) -> Text {
+  claim columns(problems) == columns(old problems) + mistakes.in_name(typed)
 
-  if label.text.chars.all(char => char.is_space() or is_invisible(char)) {
+  text = typed.utf8_lossy()
+  if typed.find_invalid_utf8() is some(at) {
+    column = 1 + typed[..at].utf8_lossy().char_count()
+    problems.push(Problem { column, reason: "the name isn't valid UTF-8" })
+  } else if text.chars.all(char => char.is_space() or is_invisible(char)) {
     problems.push(Problem { column: 1, reason: "the athlete's name is missing" })
     return ""
   }
 
-  if label.text.cut_text(replacement) is (before, some(_)) {
-    column = Span { ..label, text: before }.end()
-    problems.push(Problem { column, reason: "the name isn't valid UTF-8" })
-  }
-
-  unicode.words(label.text).join(" ")
+  unicode.words(text).join(" ")
 }
 
 fn read_card(events: Span, edit problems: List<Problem>) -> Card {
