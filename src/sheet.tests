@@ -113,6 +113,14 @@ test "two cards with no name aren't taken for one athlete's" {
     == ["meet:1:1: the athlete's name is missing", "meet:2:1: the athlete's name is missing"]
 }
 
+test "two names in another encoding aren't taken for one athlete's" {
+  // These are Иван and Петр in Windows-1251.
+  card = ": 80+ . . | 100+ . .\n"
+  input = concat([[0xc8, 0xe2, 0xe0, 0xed], card, [0xcf, 0xe5, 0xf2, 0xf0], card])
+  expect check(input, 1).flat_map(outcome => outcome.errors("meet"))
+    == ["meet:1:1: the name isn't valid UTF-8", "meet:2:1: the name isn't valid UTF-8"]
+}
+
 test "a damaged card is scored for what it says, or has errors in its line" (
   position: u8,
   byte: u8?,
