@@ -21,9 +21,17 @@ const not_taken = "."
 
 pub spec fn columns(problems: [Problem]) -> List<Int> { problems.map(problem => problem.column) }
 
+spec fn name_of(typed: [u8]) -> Text {
+  text = typed.utf8() else return ""
+  if mistakes.in_name(typed).size == 0 { unicode.words(text).join(" ") } else { "" }
+}
+
 pub fn read_entry(line: [u8]) -> Entry {
   // The card is what was typed.
   claim grammar.spells_line(line, result.card)
+
+  // So is the name, apart from its spacing. One that has a mistake is never guessed at.
+  claim result.name == if grammar.events_of(line) is none { "" } else { name_of(line.cut(':').0) }
 
   // Nothing outside the notation gets through.
   claim if result.problems.is_empty() {
@@ -55,6 +63,7 @@ pub fn is_invisible(char: Char) -> Bool {
 
 fn read_name(typed: [u8], edit problems: List<Problem>) -> Text {
   claim columns(problems) == columns(old problems) + mistakes.in_name(typed)
+  claim result == name_of(typed)
 
   text = typed.utf8_lossy()
   if typed.find_invalid_utf8() is some(at) {
