@@ -65,11 +65,14 @@ fn read_name(typed: [u8], edit problems: List<Problem>) -> Text {
   claim columns(problems) == columns(old problems) + mistakes.in_name(typed)
   claim result == name_of(typed)
 
-  text = typed.utf8_lossy()
   if typed.find_invalid_utf8() is some(at) {
     column = 1 + typed[..at].utf8_lossy().char_count()
     problems.push(Problem { column, reason: "the name isn't valid UTF-8" })
-  } else if text.chars.all(char => char.is_space() or is_invisible(char)) {
+    return ""
+  }
+
+  text = typed.utf8_lossy()
+  if text.chars.all(char => char.is_space() or is_invisible(char)) {
     problems.push(Problem { column: 1, reason: "the athlete's name is missing" })
     return ""
   }

@@ -157,7 +157,7 @@ fn flag_repeated_names(edit rows: [Row]) {
 }
 
 // Ignores case and invisible characters, such as the byte-order mark where two files were joined.
-// A card with no name is nobody's.
+// A card with no readable name is nobody's.
 fn athlete_key(name: Str) -> Text? {
   if name.is_empty() { return none }
   visible = unicode.split_where(name, char => notation.is_invisible(char))
