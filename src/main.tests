@@ -55,6 +55,17 @@ test "a file from Windows is read like any other" with scenarios {
   })
 }
 
+test "two files from Windows can be joined, even if one starts with a blank line" with scenarios {
+  with_sheet(
+    "\u{feff}Ann: 80+ . . | 100+ . .\r\n" + "\u{feff}\r\nBo: 90+ . . | 120+ . .\r\n",
+    () => {
+      expect run_command("--step 1 meet") == CommandResult {
+        stdout: "Ann: 180 (snatch 80, clean and jerk 100)\nBo: 210 (snatch 90, clean and jerk 120)\n",
+      }
+    },
+  )
+}
+
 test "an empty sheet has no results" with scenarios {
   with_sheet("", () => { expect run_command("--step 1 meet") == CommandResult {} })
 }
