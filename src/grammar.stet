@@ -1,5 +1,6 @@
 // The notation of README.md, as a specification. Only claims use this, and it calls none of the
 // code that reads a card.
+import unicode
 import ./card { Attempt, Call, Card, Mark }
 import ./weight { grams }
 
@@ -95,6 +96,16 @@ pub spec fn spells_card(events: Piece, card: Card) -> Bool {
   (snatch, some(rest)) = events.cut('|') else return has_no_attempts(card)
   spells_event(snatch.words(), card.snatch)
     and spells_event(rest.cut('|').0.words(), card.clean_and_jerk)
+}
+
+pub spec fn is_empty_space(char: Char) -> Bool {
+  char.is_space() or unicode.is_default_ignorable(char)
+}
+
+// A blank line isn't a card.
+pub spec fn is_blank(line: [u8]) -> Bool {
+  text = line.utf8() else return false
+  every char in text.chars { is_empty_space(char) }
 }
 
 // What follows the line's first colon.

@@ -41,13 +41,11 @@ pub spec fn in_card(events: Piece) -> List<Int> {
   if extra is none { in_events } else { [clean_and_jerk.end()] + in_events }
 }
 
-spec fn is_empty_space(char: Char) -> Bool { char.is_space() or unicode.is_default_ignorable(char) }
-
 // A name has to be UTF-8, and needs a character that can be seen.
 pub spec fn in_name(typed: [u8]) -> List<Int> {
   if typed.find_invalid_utf8() is some(at) { return [1 + typed[..at].char_count()] }
   is_missing = every char in typed.utf8_lossy().chars {
-    is_empty_space(char) or unicode.category(char) == :control
+    grammar.is_empty_space(char) or unicode.category(char) == :control
   }
 
   if is_missing { [1] } else { [] }

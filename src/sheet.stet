@@ -22,7 +22,7 @@ spec fn lines_of(input: [u8]) -> List<List<u8>> {
 // The numbers of the lines that aren't blank.
 spec fn card_lines(lines: [List<u8>]) -> List<Int> {
   last = lines.last() else return []
-  card_lines(lines[..lines.size - 1]) + if last.trim().size == 0 { [] } else { [lines.size] }
+  card_lines(lines[..lines.size - 1]) + if grammar.is_blank(last) { [] } else { [lines.size] }
 }
 
 spec fn is_same_athlete(name: Str, other: Str) -> Bool {
