@@ -24,6 +24,7 @@
 - After an attempt that wasn't taken or can't be read, the next is compared with the one before it.
 - An attempt that can't be read isn't checked against the rules until it's mended, nor is a line with no colon or no `|`, or anything after a second `|`.
 - Names are the same if they differ only in case, the amount of spacing, invisible characters (which include control characters) or how an accent is encoded. The Turkish İ and ı count as i. A name can't contain a colon, and one that's only spaces and invisible characters is missing.
+- A line is blank if it has only spaces and invisible characters. One with a control character other than a space isn't, since it may be a card that was wiped out.
 - Results are in the order of the file. A card whose name is missing or isn't UTF-8 is listed as `(line N)`, and isn't compared with the others. An empty file is accepted.
 - The file is UTF-8, with LF or CR LF line endings and an optional byte-order mark. Columns count characters from 1, and a tab is one.
 - Control characters from a card are printed as U+FFFD.

@@ -26,6 +26,15 @@ spec fn name_of(typed: [u8]) -> Text {
   if mistakes.in_name(typed).size == 0 { unicode.words(text).join(" ") } else { "" }
 }
 
+// A control character isn't blank, though it can't be seen: a run of zeros may be cards that a
+// crash wiped out.
+pub fn is_blank(line: [u8]) -> Bool {
+  claim result == grammar.is_blank(line)
+
+  text = line.utf8() else return false
+  text.chars.all(char => char.is_space() or unicode.is_default_ignorable(char))
+}
+
 pub fn read_entry(line: [u8]) -> Entry {
   // The card is what was typed.
   claim grammar.spells_line(line, result.card)

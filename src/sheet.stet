@@ -92,7 +92,7 @@ fn read_rows(input: [u8]) -> List<Row> {
     invariant rows.map(row => row.line) == card_lines(lines_of(input)[..index])
     invariant every row in rows { is_read_from(lines_of(input), row) }
 
-    if line.trim().is_empty() { continue }
+    if notation.is_blank(line) { continue }
     rows.push(Row { line: index + 1, entry: notation.read_entry(line) })
   }
 

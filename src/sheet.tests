@@ -121,6 +121,12 @@ test "two names in another encoding aren't taken for one athlete's" {
     == ["meet:1:1: the name isn't valid UTF-8", "meet:2:1: the name isn't valid UTF-8"]
 }
 
+test "a line that looks empty is skipped, but one that was wiped out is rejected" {
+  expect check(each("\u{a0}", " \u{3000}\t", "\u{feff}\u{200b}\r\n"), 1).is_empty()
+  expect errors_in(["\u{0}\u{0}\u{0}"])
+    == ["meet:1:1: a card starts with the athlete's name and a colon"]
+}
+
 test "a damaged card is scored for what it says, or has errors in its line" (
   position: u8,
   byte: u8?,
