@@ -36,6 +36,12 @@ fn main() -> u8 {
       }
   }
 
+  // It's never left unchecked, and with no check there's no 0 or 1, apart from the 0 of --help.
+  claim after io.Reader.read_all returned _ { sheet.check called }
+  claim if result <= 1 {
+    sheet.check called or cli.read<Options>(_, _, _, _, _) failed _
+  }
+
   // What's printed is what came of that check, and it's printed once.
   claim before print_results(printed) { last sheet.check returned checked and checked == printed }
   claim print_results.calls.size <= 1
