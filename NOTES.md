@@ -6,6 +6,9 @@
 - **May an athlete take fewer than three attempts?** It's taken that they may, but the card has to say so, so that a forgotten attempt isn't taken for a withdrawal.
 - **May two cards have the same name?** That would give one athlete six attempts in an event, and nothing says which card is right, so both are rejected.
 - **Are "Sıla" and "Sila" one athlete?** Both can be "SILA" in capitals, so they're taken to be, like "Strauß" and "Strauss". If they're two people, both are rejected until something is added to a name.
+- **Should names that are nearly alike count as the same?** They don't, so both cards get a total: "O'Neil" and "O’Neil", or "Δήμας" and "ΔΗΜΑΣ", whose capitals drop the accent. Ignoring accents and punctuation would catch those, but would also reject a "Zoe" and a "Zoë".
+- **Should a line that starts with `#` be a comment?** There are none, so "# Ann Lee: …" is another athlete's card, and gets a total.
+- **Should an attempt with a typing mistake still be checked against the rules?** It isn't, so `80>81>82>83` is rejected for its missing mark, and its third change is only reported once that's mended.
 
 ## Rules that must always hold
 1. A card with a third change on one attempt is rejected.

@@ -39,21 +39,21 @@ An athlete has one card. If two share a name, add something to tell them apart, 
 ## What's proved and what's tested
 Proved, for any file and any step, starting from the bytes that were typed:
 - Each line that isn't blank gets one result, in order, with its line number.
-- A card is read as it was typed: every attempt, declaration, change and mark, in order, and every weight to the gram. A line that isn't in the notation, such as one with a fourth attempt, is rejected.
+- A card is read as it was typed: its name, apart from spacing, and every attempt, declaration, change and mark, in order, with every weight to the gram. A line that isn't in the notation, such as one with a fourth attempt, is rejected.
 - A card is rejected exactly when it has a typing mistake, another card's name, a third change on an attempt, a declaration or change below the previous attempt, or one that's less than a step above a previous attempt that was good.
 - A rejected card has an error for each typing mistake, each broken rule and a repeated name, at its own column, and a broken rule's says which rule it is. That leaves out what can't be read: an attempt with a typing mistake isn't checked against the rules, and attempts aren't looked at in a line with no colon or no `|`, or after a second `|`.
 - A card whose name isn't repeated has just those errors, once each, from left to right.
 - In an event that passes, no declaration or change is below any earlier attempt, or repeats a weight that was already lifted.
 - An accepted card's total is exactly its best good snatch plus its best good clean and jerk. It has no total exactly when an event has no good lift.
 - Nothing on another line changes your result, unless it has your name. Which names count as the same is only tested.
-- The command checks all that it read, with the step that it was given, and prints each result once, in order. If it then exits with 0 or 1, that says rightly whether a card was rejected, and if it's told that a write failed, it exits with 3.
+- The command checks all that it read, with the step that it was given, and prints each result once, in order. Once its command line is accepted, it exits with 0 or 1 only after that, and the code says rightly whether a card was rejected. If it's told that the results couldn't be written, it exits with 3.
 
 The proofs take the notation from src/grammar.stet, and the places of typing mistakes from src/mistakes.stet. They're about runs that finish, and don't rule out a crash or running out of memory. `stet prove --list-claims` lists them.
 
 Only tested:
-- How a name's spacing is tidied, and which names are the same.
+- Which names are the same.
 - Turning a result into its printed line, including the digits of the total.
 - The rest of each error's words, and printing the errors as FILE:LINE:COLUMN.
-- Reading the command line and the file, and the exit codes 2 and 141.
+- Reading the command line and the file, refusing them only when they're wrong, and the exit codes 2 and 141.
 
-The tests compare whole sheets with a separate model, and damaged cards with a second reader. They also run the built program on 200,000 cards, and with a full disk for exit code 3.
+The tests compare whole sheets with a separate model, and damaged cards with a second reader. They try names with every letter that has a case, and with every invisible character. They also run the built program on 200,000 cards, and with a full disk for exit code 3.
