@@ -125,8 +125,10 @@ fn read_event(span: Span, event: Event, edit problems: List<Problem>) -> List<At
   spec typed = span.piece().words()
   spec counted = problems
   for index, word in words {
-    // Each word so far has become an attempt, or had its mistakes reported, or was a dot.
+    // Each word so far that is an attempt has become one.
     invariant grammar.spells_event(typed[..index], attempts)
+
+    // Each of the others has had its mistakes reported, unless it's a dot.
     invariant columns(problems) == columns(counted) + mistakes.in_words(typed[..index])
 
     prove word.piece() == typed[index]
