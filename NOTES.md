@@ -1,14 +1,7 @@
 # Notes
 
 ## Open questions
-- **Does the step bind every declaration and change, or only the weight that's lifted?** SPEC.md says "the weight must rise". It's taken to bind each of them, as the rule before it in that sentence does. So after a good 80 with a step of 1, declaring 80 and changing to 82 is rejected.
-- **May a change go down?** SPEC.md only compares it with the previous attempt, so it may, as far as that attempt allows.
-- **May an athlete take fewer than three attempts?** It's taken that they may, but the card has to say so, so that a forgotten attempt isn't taken for a withdrawal.
-- **May two cards have the same name?** That would give one athlete six attempts in an event, and nothing says which card is right, so both are rejected.
-- **Are "Sıla" and "Sila" one athlete?** Both can be "SILA" in capitals, so they're taken to be, like "Strauß" and "Strauss". If they're two people, both are rejected until something is added to a name.
-- **Should names that are nearly alike count as the same?** They don't, so both cards get a total: "O'Neil" and "O’Neil", or "Δήμας" and "ΔΗΜΑΣ", whose capitals drop the accent. Ignoring accents and punctuation would catch those, but would also reject a "Zoe" and a "Zoë".
-- **Should a line that starts with `#` be a comment?** There are none, so "# Ann Lee: …" is another athlete's card, and gets a total.
-- **Should an attempt with a typing mistake still be checked against the rules?** It isn't, so `80>81>82>83` is rejected for its missing mark, and its third change is only reported once that's mended.
+None.
 
 ## Rules that must always hold
 1. A card with a third change on one attempt is rejected.
@@ -18,16 +11,30 @@
 5. With no good lift in one of the events, I get no total.
 6. A card with any error gets no total, and each error is reported at its line and column, with its reason.
 7. Somebody else's bad card doesn't cost me my total.
+8. In my class, nobody is placed above me unless they lifted more, or lifted the same and win the tie. Each of the three placings runs 1, 2, 3 and so on, with no gap or repeat.
+9. With `--places`, every card is listed exactly once, under its own class, with the same total or rejection as without it.
+10. A card in another class never changes my places, unless it shares a name with one in mine.
 
 ## Other rules
+- The step binds every declaration and change, so after a good 80 with a step of 1, declaring 80 and changing to 82 is rejected.
+- A change may go down, as far as the previous attempt allows.
+- An athlete may take fewer than three attempts, but the card has to say so.
+- Cards with the same name are all rejected, even in different classes.
+- There are no comments, so "# Ann Lee: …" is another athlete's card.
 - A weight or a step is above 0, with at most 15 digits before the point and 3 after, apart from needless zeros. It's never rounded, and has no sign, exponent or comma.
 - A weight needn't be a multiple of the step.
 - The weight of an attempt is its last change, or its declaration if it has none.
 - A change to the same weight counts as a change. Each change after the second is an error of its own.
 - After an attempt that wasn't taken or can't be read, the next is compared with the one before it.
 - An attempt that can't be read isn't checked against the rules until it's mended, nor is a line with no colon or no `|`, or anything after a second `|`.
-- Names are the same if they differ only in case, the amount of spacing, invisible characters (which include control characters) or how an accent is encoded. The Turkish İ and ı count as i. A name can't contain a colon, and one that's only spaces and invisible characters is missing.
+- Names are the same if they differ only in case, the amount of spacing, invisible characters (which include control characters) or how an accent is encoded. The Turkish İ and ı count as i, so "Sıla" and "Sila" are the same. Accents and punctuation count, so "O'Neil" and "O’Neil" differ, as do "Δήμας" and "ΔΗΜΑΣ". A name can't contain a colon, and one that's only spaces and invisible characters is missing.
 - A line is blank if it has only spaces and invisible characters. One with a control character other than a space isn't, since it may be a card that was wiped out.
-- Results are in the order of the file. A card whose name is missing or isn't UTF-8 is listed as `(line N)`, and isn't compared with the others. An empty file is accepted.
+- Without `--places`, results are in the order of the file. A card whose name is missing or isn't UTF-8 is listed as `(line N)`, and isn't compared with the others. An empty file is accepted.
 - The file is UTF-8, with LF or CR LF line endings and an optional byte-order mark. Columns count characters from 1, and a tab is one.
 - Control characters from a card are printed as U+FFFD.
+- A line is a heading if, apart from spaces and invisible characters at its ends, it starts with `[` and ends with `]`, and between them is a name that can be seen, is UTF-8 and has no `|`. Any other line that isn't blank is a card.
+- A heading starts a group, which runs to the next heading. Headings with the same name, compared as athletes' names are, are groups of one class. Cards before the first heading are a class with no heading.
+- Each class is placed by total, by best snatch and by best clean and jerk, heaviest first. An accepted card is placed wherever it has a weight. A rejected card has no place, and pushes nobody down.
+- A tie goes to the earlier group; then, for the total only, the lighter best clean and jerk; then the lower attempt number of the best lift; then the lighter attempt just before it, and the lighter one before that; then the earlier card. The total looks at the clean and jerk's attempts. A `.` uses up its number and is lighter than any weight.
+- A class is printed where its first heading stands, and under that heading's name, even if that group has no cards. A class with no cards at all prints nothing.
+- Errors, their order and the exit codes are the same with or without `--places`.
