@@ -36,9 +36,11 @@ A card is one line: a name, a colon, three snatches, a `|` and three clean and j
 
 An athlete has one card. If two share a name, add something to tell them apart, as in `Ann Lee #12`.
 
+A line such as `[Women 59 kg]` is a heading, which names the weight class of the cards below it. Its name can't be empty or contain a `|`.
+
 ## What's proved and what's tested
 Proved, for any file and any step, starting from the bytes that were typed:
-- Each line that isn't blank gets one result, in order, with its line number.
+- Each line that isn't blank or a heading gets one result, in order, with its line number.
 - A card is read as it was typed: its name, apart from spacing, and every attempt, declaration, change and mark, in order, with every weight to the gram. A line that isn't in the notation, such as one with a fourth attempt, is rejected.
 - A card is rejected exactly when it has a typing mistake, another card's name, a third change on an attempt, a declaration or change below the previous attempt, or one that's less than a step above a previous attempt that was good.
 - A rejected card has an error for each typing mistake, each broken rule and a repeated name, at its own column, and a broken rule's says which rule it is. That leaves out what can't be read: an attempt with a typing mistake isn't checked against the rules, and attempts aren't looked at in a line with no colon or no `|`, or after a second `|`.

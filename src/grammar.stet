@@ -108,6 +108,22 @@ pub spec fn is_blank(line: [u8]) -> Bool {
   every char in text.chars { is_empty_space(char) }
 }
 
+// Whether the bytes are UTF-8, and have nothing that can be seen.
+pub spec fn is_unseen(typed: [u8]) -> Bool {
+  text = typed.utf8() else return false
+  every char in text.chars { is_empty_space(char) or unicode.category(char) == :control }
+}
+
+// The name between a heading's brackets, or none if the line isn't a heading.
+pub spec fn heading_of(line: [u8]) -> List<u8>? {
+  (before, some(rest)) = line.cut('[') else return none
+  (name, some(after)) = rest.cut_last(']') else return none
+  is_name = name.utf8() is not none and not is_unseen(name) and not name.has('|')
+  if is_unseen(before) and is_name and is_unseen(after) { name } else { none }
+}
+
+pub spec fn is_heading(line: [u8]) -> Bool { heading_of(line) is not none }
+
 // What follows the line's first colon.
 pub spec fn events_of(line: [u8]) -> Piece? {
   Piece { text: line.utf8_lossy().bytes, column: 1 }.cut(':').1

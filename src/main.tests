@@ -103,3 +103,23 @@ test "a pipe that nobody reads ends the command quietly, and not as a success" w
     expect command.wait_for_exit(1s) == 141 and command.stderr() == ""
   })
 }
+
+test "headings print nothing, and a card's name may still have brackets" with scenarios {
+  cards = """
+    [Day 1: Women 59 kg]
+    Di: 85+ . . | 105+ . .
+    [A] Ann: 84+ . . | 107+ . .
+    [Men 73 kg]
+    Ed: 120- 120- 120- | 150+ . .
+
+    """
+  results = """
+    Di: 190 (snatch 85, clean and jerk 105)
+    [A] Ann: 191 (snatch 84, clean and jerk 107)
+    Ed: no total (no good snatch, clean and jerk 150)
+
+    """
+  with_sheet(cards, () => {
+    expect run_command("--step 1 meet") == CommandResult { stdout: results }
+  })
+}

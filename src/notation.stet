@@ -2,7 +2,8 @@
 //
 //     Ann Lee: 80+ 83>84- 84+ | 100+ 105>106>107+ .
 //
-// Reading goes on past a mistake wherever it can, so that one run reports them all.
+// Reading goes on past a mistake wherever it can, so that one run reports them all. A line may also
+// be a heading, such as [Women 59 kg].
 import unicode
 import ./card { Attempt, Call, Card, Event, Mark, attempts_per_event }
 import ./grammar
@@ -33,6 +34,19 @@ pub fn is_blank(line: [u8]) -> Bool {
 
   text = line.utf8() else return false
   text.chars.all(char => char.is_space() or unicode.is_default_ignorable(char))
+}
+
+// The name of the class, if the line is a heading.
+pub fn read_heading(line: [u8]) -> Text? {
+  claim (result is not none) == grammar.is_heading(line)
+  claim if grammar.heading_of(line) is some(typed) { result == name_of(typed) }
+
+  (before, some(rest)) = line.cut('[') else return none
+  (typed, some(after)) = rest.cut_last(']') else return none
+  if not is_unseen(try before.utf8()) or not is_unseen(try after.utf8()) { return none }
+  name = try typed.utf8()
+  if is_unseen(name) or name.has('|') { return none }
+  unicode.words(name).join(" ")
 }
 
 pub fn read_entry(line: [u8]) -> Entry {
@@ -70,6 +84,10 @@ pub fn is_invisible(char: Char) -> Bool {
   unicode.is_default_ignorable(char) or (unicode.category(char) == :control and not char.is_space())
 }
 
+fn is_unseen(text: Str) -> Bool {
+  text.chars.all(char => char.is_space() or is_invisible(char))
+}
+
 fn read_name(typed: [u8], edit problems: List<Problem>) -> Text {
   claim columns(problems) == columns(old problems) + mistakes.in_name(typed)
   claim result == name_of(typed)
@@ -81,7 +99,7 @@ fn read_name(typed: [u8], edit problems: List<Problem>) -> Text {
   }
 
   text = typed.utf8_lossy()
-  if text.chars.all(char => char.is_space() or is_invisible(char)) {
+  if is_unseen(text) {
     problems.push(Problem { column: 1, reason: "the athlete's name is missing" })
     return ""
   }

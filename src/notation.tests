@@ -62,3 +62,23 @@ test "an attempt with two marks is refused" {
   expect problems_in("A: 80-+ . . | . . .")
     == ["4: snatch 1: expected {weight.description}, but found \"80-\""]
 }
+
+test "a heading is a name in brackets, whatever can't be seen around them" {
+  unseen = each("", " \t", "\u{a0}", "\u{feff}", "\u{200b} \u{1a}")
+  expect read_heading("{unseen}[ Women \t 59 kg ]{unseen}") == "Women 59 kg"
+}
+
+test "a heading's name may have a colon or more brackets" {
+  name = each("Day 1: Women", "Men [B]", "A] [B", "]", "\u{fffd}")
+  expect read_heading("[{name}]") == name
+}
+
+test "a heading needs both brackets at its ends, and a name that can be seen and has no |" {
+  line = each("[A", "A]", "]A[", "[", "x[A]", "[A] x", "[]", "[ \u{200b}\u{7f}]", "[A|B]")
+  expect read_heading(line) is none
+}
+
+test "a line that isn't UTF-8 is no heading" {
+  (before, after) = each(("", "[A]"), ("[A", "]"), ("[A]", ""))
+  expect read_heading(concat([before, [0xa0], after])) is none
+}

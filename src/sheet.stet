@@ -19,10 +19,11 @@ spec fn lines_of(input: [u8]) -> List<List<u8>> {
   (if input.starts_with([0xef, 0xbb, 0xbf]) { input[3..] } else { input }).line_list()
 }
 
-// The numbers of the lines that aren't blank.
+// The numbers of the lines that aren't blank or headings.
 spec fn card_lines(lines: [List<u8>]) -> List<Int> {
   last = lines.last() else return []
-  card_lines(lines[..lines.size - 1]) + if grammar.is_blank(last) { [] } else { [lines.size] }
+  is_card = not grammar.is_blank(last) and not grammar.is_heading(last)
+  card_lines(lines[..lines.size - 1]) + if is_card { [lines.size] } else { [] }
 }
 
 spec fn is_same_athlete(name: Str, other: Str) -> Bool {
@@ -44,7 +45,7 @@ spec fn is_right(given: Verdict, line: [u8], has_namesake: Bool, step: Weight) -
 
 // Judges the cards in the order of their lines.
 pub fn check(input: [u8], step: Weight) -> List<Outcome> {
-  // Each line that isn't blank gets one result, in order.
+  // Each line that isn't blank or a heading gets one result, in order.
   claim result.map(outcome => outcome.line) == card_lines(lines_of(input))
 
   // Each result follows the rules, for the text of its line.
@@ -82,7 +83,7 @@ spec fn is_read_from(lines: [List<u8>], row: Row) -> Bool {
     and notation.read_entry(line) == row.entry
 }
 
-// Every line that isn't blank is a card.
+// Every line that isn't blank or a heading is a card.
 fn read_rows(input: [u8]) -> List<Row> {
   claim result.map(row => row.line) == card_lines(lines_of(input))
   claim every row in result { is_read_from(lines_of(input), row) }
@@ -92,7 +93,7 @@ fn read_rows(input: [u8]) -> List<Row> {
     invariant rows.map(row => row.line) == card_lines(lines_of(input)[..index])
     invariant every row in rows { is_read_from(lines_of(input), row) }
 
-    if notation.is_blank(line) { continue }
+    if notation.is_blank(line) or notation.read_heading(line) is not none { continue }
     rows.push(Row { line: index + 1, entry: notation.read_entry(line) })
   }
 
