@@ -22,8 +22,12 @@ pub data Attempt { number: Int, calls: Calls, mark: Mark }
 // Each list has the attempts that were taken, in order. They may still break the rules.
 pub data Card { snatch: List<Attempt>, clean_and_jerk: List<Attempt> }
 
+// A good lift, with what settles a tie: its attempt's number, and the weights of the two attempts
+// before it. Each of those is none if there was no such attempt, or it wasn't taken.
+pub data Lift { weight: Weight, number: Int, previous: Weight?, before_previous: Weight? }
+
 // The best good lift in each event, if there was one.
-pub data Score { snatch: Weight?, clean_and_jerk: Weight? }
+pub data Score { snatch: Lift?, clean_and_jerk: Lift? }
 
 // The weight that was on the bar.
 pub fn Attempt.weight(self) -> Weight {
@@ -32,17 +36,40 @@ pub fn Attempt.weight(self) -> Weight {
   @calls[@calls.size - 1].weight
 }
 
-// Whether `best` is the heaviest good lift among the attempts, or is none because there's none.
-pub spec fn is_best(best: Weight?, attempts: [Attempt]) -> Bool {
-  heaviest = best else return every attempt in attempts { attempt.mark == :missed }
-  (any attempt in attempts { attempt.mark == :good and attempt.weight() == heaviest })
-    and every attempt in attempts { attempt.mark == :missed or attempt.weight() <= heaviest }
+// Whether `given` is the weight of the attempt with this number, or is none because there's none.
+spec fn is_weight_of(given: Weight?, attempts: [Attempt], number: Int) -> Bool {
+  on_bar = given else return every attempt in attempts { attempt.number != number }
+  any attempt in attempts { attempt.number == number and attempt.weight() == on_bar }
 }
 
-fn best_lift(attempts: [Attempt]) -> Weight? {
+// Whether `best` is the heaviest good lift among the attempts, or is none because there's none.
+pub spec fn is_best(best: Lift?, attempts: [Attempt]) -> Bool {
+  lift = best else return every attempt in attempts { attempt.mark == :missed }
+  (any attempt in attempts {
+    attempt.mark == :good and attempt.weight() == lift.weight and attempt.number == lift.number
+  })
+    and (every attempt in attempts { attempt.mark == :missed or attempt.weight() <= lift.weight })
+    and is_weight_of(lift.previous, attempts, lift.number - 1)
+    and is_weight_of(lift.before_previous, attempts, lift.number - 2)
+}
+
+fn best_lift(attempts: [Attempt]) -> Lift? {
   claim is_best(result, attempts)
 
-  attempts.filter(attempt => attempt.mark == :good).map(attempt => attempt.weight()).max()
+  good_lifts = attempts.filter(attempt => attempt.mark == :good)
+  best = try good_lifts.max_by(attempt => attempt.weight())
+  Lift {
+    weight: best.weight(),
+    number: best.number,
+    previous: weight_of(attempts, best.number - 1),
+    before_previous: weight_of(attempts, best.number - 2),
+  }
+}
+
+fn weight_of(attempts: [Attempt], number: Int) -> Weight? {
+  claim is_weight_of(result, attempts, number)
+
+  attempts.first_where(attempt => attempt.number == number)?.weight()
 }
 
 pub fn Card.score(self) -> Score {
@@ -55,10 +82,10 @@ pub fn Card.score(self) -> Score {
 pub fn Score.total(self) -> Kilograms? {
   claim never panics
   claim if @snatch is some(first) and @clean_and_jerk is some(second) {
-    result is some(total) and total.units == first.units + second.units
+    result is some(total) and total.units == first.weight.units + second.weight.units
   } else {
     result is none
   }
 
-  (try @snatch) + (try @clean_and_jerk)
+  (try @snatch).weight + (try @clean_and_jerk).weight
 }

@@ -79,7 +79,7 @@ fn best_lifts(line: [u8]) -> (Int, Int)? {
 // Expects the line to be accepted exactly when it should be, and then with the right lifts.
 pub fn expect_agreement(line: [u8], outcome: Outcome) {
   given: (Int, Int)? = match outcome.verdict {
-    :scored(score) => (score.snatch?.units else 0, score.clean_and_jerk?.units else 0)
+    :scored(score) => (score.snatch?.weight.units else 0, score.clean_and_jerk?.weight.units else 0)
     :rejected(_) => none
   }
 

@@ -1,7 +1,7 @@
 // A whole file of cards, and the result that's printed for each.
 import printf
 import unicode
-import ./card { Card, Event, Score }
+import ./card { Card, Event, Lift, Score }
 import ./grammar
 import ./mistakes
 import ./notation { Entry, Problem }
@@ -205,6 +205,10 @@ fn describe_lifts(score: Score) -> Text {
   "{describe_lift(:snatch, score.snatch)}, {describe_lift(:clean_and_jerk, score.clean_and_jerk)}"
 }
 
-fn describe_lift(event: Event, best: Weight?) -> Text {
-  if best is some(lift) { "{event.title} {weight.show(lift)}" } else { "no good {event.title}" }
+fn describe_lift(event: Event, best: Lift?) -> Text {
+  if best is some(lift) {
+    "{event.title} {weight.show(lift.weight)}"
+  } else {
+    "no good {event.title}"
+  }
 }

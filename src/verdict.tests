@@ -1,11 +1,15 @@
+import ./card { Lift }
+
 fn problems_in(line: Str) -> List<Text> {
   :rejected(problems) = judge(notation.read_entry(line), 2.5) else return []
   problems.map(problem => "{problem.column}: {problem.reason}")
 }
 
 test "a legal card is scored, and the clean and jerk may open below the snatch" {
-  expect judge(notation.read_entry("A: 80+ 82.5>85>83- 83+ | 70+ . 90-"), 2.5)
-    == :scored(Score { snatch: 83, clean_and_jerk: 70 })
+  expect judge(notation.read_entry("A: 80+ 82.5>85>83- 83+ | 70+ . 90-"), 2.5) == :scored(Score {
+    snatch: Lift { weight: 83, number: 3, previous: 83, before_previous: 80 },
+    clean_and_jerk: Lift { weight: 70, number: 1, previous: none, before_previous: none },
+  })
 }
 
 test "each broken rule is explained at the weight that breaks it" {
