@@ -22,7 +22,7 @@ const not_taken = "."
 
 pub spec fn columns(problems: [Problem]) -> List<Int> { problems.map(problem => problem.column) }
 
-spec fn name_of(typed: [u8]) -> Text {
+pub spec fn name_of(typed: [u8]) -> Text {
   text = typed.utf8() else return ""
   if mistakes.in_name(typed).size == 0 { unicode.words(text).join(" ") } else { "" }
 }

@@ -8,10 +8,11 @@ import ./notation { Entry, Problem }
 import ./verdict { Verdict }
 import ./weight { Weight }
 
-// What became of the card on one line. Lines count from 1.
-pub data Outcome { line: Int, name: Text, verdict: Verdict }
+// What became of the card on one line. Lines count from 1, and `group` is the number of headings
+// above the card.
+pub data Outcome { line: Int, group: Int, name: Text, verdict: Verdict }
 
-type Row { line: Int, entry: Entry }
+type Row { line: Int, group: Int, entry: Entry }
 
 const byte_order_mark = "\u{feff}"
 
@@ -24,6 +25,11 @@ spec fn card_lines(lines: [List<u8>]) -> List<Int> {
   last = lines.last() else return []
   is_card = not grammar.is_blank(last) and not grammar.is_heading(last)
   card_lines(lines[..lines.size - 1]) + if is_card { [lines.size] } else { [] }
+}
+
+// The number of headings on the first `count` lines.
+spec fn headings_in(lines: [List<u8>], count: Int) -> Int {
+  lines.first_items(max(count, 0)).count(line => grammar.is_heading(line))
 }
 
 spec fn is_same_athlete(name: Str, other: Str) -> Bool {
@@ -48,6 +54,11 @@ pub fn check(input: [u8], step: Weight) -> List<Outcome> {
   // Each line that isn't blank or a heading gets one result, in order.
   claim result.map(outcome => outcome.line) == card_lines(lines_of(input))
 
+  // Each is in the group of the last heading above it.
+  claim every outcome in result {
+    outcome.group == headings_in(lines_of(input), outcome.line - 1)
+  }
+
   // Each result follows the rules, for the text of its line.
   claim every at, outcome in result {
     lines_of(input).get(outcome.line - 1) is some(line)
@@ -71,14 +82,35 @@ pub fn check(input: [u8], step: Weight) -> List<Outcome> {
   flag_repeated_names(edit rows)
   rows.map(row => Outcome {
     line: row.line,
+    group: row.group,
     name: row.entry.name,
     verdict: verdict.judge(row.entry, step),
   })
 }
 
+// The name in each group's heading. Group 0 is before the first heading, and its name is empty.
+pub fn group_names(input: [u8]) -> List<Text> {
+  claim result.size == 1 + headings_in(lines_of(input), lines_of(input).size) and result[0] == ""
+  claim every at, line in lines_of(input) {
+    if grammar.heading_of(line) is some(typed) {
+      result.get(headings_in(lines_of(input), at + 1)) == notation.name_of(typed)
+    }
+  }
+
+  var names: List<Text> = [""]
+  for line in without_byte_order_mark(input).lines() {
+    if notation.read_heading(line) is some(name) { names.push(name) }
+  }
+
+  names
+}
+
+fn without_byte_order_mark(input: [u8]) -> [u8] { input.strip_prefix(byte_order_mark) else input }
+
 spec fn is_read_from(lines: [List<u8>], row: Row) -> Bool {
   line = lines.get(row.line - 1) else return false
   line.size <= Size.max_items()
+    and row.group == headings_in(lines, row.line - 1)
     and notation.read_entry(line) returns _
     and notation.read_entry(line) == row.entry
 }
@@ -88,13 +120,17 @@ fn read_rows(input: [u8]) -> List<Row> {
   claim result.map(row => row.line) == card_lines(lines_of(input))
   claim every row in result { is_read_from(lines_of(input), row) }
 
-  var rows = List<Row>()
-  for index, line in (input.strip_prefix(byte_order_mark) else input).lines() {
+  var rows = List<Row>(), group = 0
+  for index, line in without_byte_order_mark(input).lines() {
+    invariant group == headings_in(lines_of(input), index)
     invariant rows.map(row => row.line) == card_lines(lines_of(input)[..index])
     invariant every row in rows { is_read_from(lines_of(input), row) }
 
-    if notation.is_blank(line) or notation.read_heading(line) is not none { continue }
-    rows.push(Row { line: index + 1, entry: notation.read_entry(line) })
+    if notation.read_heading(line) is not none {
+      group += 1
+    } else if not notation.is_blank(line) {
+      rows.push(Row { line: index + 1, group, entry: notation.read_entry(line) })
+    }
   }
 
   rows
@@ -103,6 +139,7 @@ fn read_rows(input: [u8]) -> List<Row> {
 // Whether `now` is `was`, with one more problem at the name if it's flagged.
 spec fn is_marked(was: Row, now: Row, is_flagged: Bool) -> Bool {
   now.line == was.line
+    and now.group == was.group
     and now.entry.name == was.entry.name
     and now.entry.card == was.entry.card
     and if is_flagged {
@@ -159,7 +196,7 @@ fn flag_repeated_names(edit rows: [Row]) {
 
 // Ignores case and invisible characters, such as the byte-order mark where two files were joined.
 // A card with no readable name is nobody's.
-fn athlete_key(name: Str) -> Text? {
+pub fn athlete_key(name: Str) -> Text? {
   if name.is_empty() { return none }
   visible = unicode.split_where(name, char => notation.is_invisible(char))
   if visible.size == 1 { return without_case(name) }

@@ -1,0 +1,48 @@
+// Sorts the cards into their weight classes.
+import ./sheet { Outcome }
+
+// The cards are in file order. The name is empty if they came before the first heading.
+pub data Class { name: Text, cards: List<Outcome> }
+
+// Headings are compared as athletes' names are.
+spec fn is_same_class(name: Str, other: Str) -> Bool {
+  sheet.athlete_key(name) == sheet.athlete_key(other)
+}
+
+// For each group, the first group of its class.
+fn first_groups(group_names: [Text]) -> List<Int> {
+  claim result.size == group_names.size
+  claim every group, first in result {
+    0 <= first <= group
+      and is_same_class(group_names[first], group_names[group])
+      and every earlier in 0..first { not is_same_class(group_names[earlier], group_names[group]) }
+  }
+
+  var by_key = Map<Text?, Int>(), firsts = List<Int>()
+  for group, name in group_names {
+    firsts.push(by_key.get_or_insert(sheet.athlete_key(name), group))
+  }
+
+  firsts
+}
+
+// Returns a Class for each group. The first group of a class gets all of its cards, so the later
+// ones are left empty.
+pub fn split(outcomes: [Outcome], group_names: [Text]) -> List<Class> {
+  claim result.map(class => class.name) == group_names
+
+  // A class has its own cards, once each, and nobody else's.
+  claim if first_groups(group_names) returns firsts {
+    every at, class in result {
+      class.cards == outcomes.filter(outcome => firsts.get(outcome.group) == at)
+    }
+  }
+
+  // No card is left out.
+  claim result.sum(class => class.cards.size) == outcomes.size
+
+  class_of = first_groups(group_names)
+  var classes = group_names.map(name => Class { name, cards: [] })
+  for outcome in outcomes { classes[class_of[outcome.group]].cards.push(outcome) }
+  classes
+}
