@@ -1,0 +1,114 @@
+// Places the athletes of one class.
+import ./sheet { Outcome }
+import ./weight { Weight }
+
+pub type Placing = total | snatch | clean_and_jerk
+
+// The grams that a card is placed by, or none if it has no place.
+pub spec fn lifted(card: Outcome, placing: Placing) -> Int? {
+  :scored(score) = card.verdict else return none
+  match placing {
+    :total => (try score.snatch).weight.units + (try score.clean_and_jerk).weight.units
+    :snatch => (try score.snatch).weight.units
+    :clean_and_jerk => (try score.clean_and_jerk).weight.units
+  }
+}
+
+// An attempt that wasn't taken is lighter than any weight.
+spec fn is_lighter(mine: Weight?, theirs: Weight?) -> Bool {
+  heavier = theirs else return false
+  lighter = mine else return true
+  lighter < heavier
+}
+
+// The five rules for a tie, in order. This shares nothing with `rank`.
+spec fn wins_tie(me: Outcome, rival: Outcome, placing: Placing, is_earlier_card: Bool) -> Bool {
+  (:scored(my), :scored(their)) = (me.verdict, rival.verdict) else return false
+  mine = (if placing == :snatch { my.snatch } else { my.clean_and_jerk }) else return false
+  theirs = (if placing == :snatch { their.snatch } else { their.clean_and_jerk }) else return false
+
+  if me.group != rival.group { return me.group < rival.group }
+  if placing == :total and mine.weight != theirs.weight { return mine.weight < theirs.weight }
+  if mine.number != theirs.number { return mine.number < theirs.number }
+  if mine.previous != theirs.previous { return is_lighter(mine.previous, theirs.previous) }
+  if mine.before_previous != theirs.before_previous {
+    return is_lighter(mine.before_previous, theirs.before_previous)
+  }
+
+  is_earlier_card
+}
+
+// Whether I lifted more than my rival, or the same and win the tie.
+spec fn beats(me: Outcome, rival: Outcome, placing: Placing, is_earlier_card: Bool) -> Bool {
+  (some(mine), some(theirs)) = (lifted(me, placing), lifted(rival, placing)) else return false
+  mine > theirs or (mine == theirs and wins_tie(me, rival, placing, is_earlier_card))
+}
+
+// Whether these are the right places for a class's cards, which are in file order.
+pub spec fn is_fair(places: [Int?], cards: [Outcome], placing: Placing) -> Bool {
+  places.size == cards.size
+    and (every at, place in places { (place is none) == (lifted(cards[at], placing) is none) })
+    and every me in 0..cards.size {
+      every rival in 0..cards.size {
+        if places[me] is some(mine) and places[rival] is some(theirs) {
+          (mine < theirs) == beats(cards[me], cards[rival], placing, me < rival)
+        }
+      }
+    }
+}
+
+// Whether the places run 1, 2, 3 and so on, with no gap or repeat.
+pub spec fn is_unbroken(places: [Int?]) -> Bool {
+  every at, given in places {
+    if given is some(place) {
+      (place == 1 or (place > 1 and places.has(place - 1)))
+        and every other in 0..at { places[other] != place }
+    }
+  }
+}
+
+// Ranks compare field by field, and the lowest wins. Weights are in grams, and 0 stands for an
+// attempt that wasn't taken.
+data Rank {
+  minus_lifted: Int,
+  group: Int,
+  best: Int,  // This only settles a tie on the total, where it's the best clean and jerk.
+  attempt_number: Int,
+  previous: Int,
+  before_previous: Int,
+  lot: Int,
+}
+
+Rank is Ordered
+
+// It's none if the card has no place.
+fn rank(card: Outcome, placing: Placing, lot: Int) -> Rank? {
+  :scored(score) = card.verdict else return none
+  best = try if placing == :snatch { score.snatch } else { score.clean_and_jerk }
+  kilograms = if placing == :total { try score.total() } else { best.weight }
+  Rank {
+    minus_lifted: -kilograms.units,
+    group: card.group,
+    best: best.weight.units,
+    attempt_number: best.number,
+    previous: best.previous?.units else 0,
+    before_previous: best.before_previous?.units else 0,
+    lot,
+  }
+}
+
+// The place of each of a class's cards, which are in file order.
+pub fn place(cards: [Outcome], placing: Placing) -> List<Int?> {
+  claim is_fair(result, cards, placing)
+  claim is_unbroken(result)
+
+  var ranks = List<Rank>()
+  for lot, card in cards {
+    if rank(card, placing, lot) is some(ranked) { ranks.push(ranked) }
+  }
+
+  ranks.sort()
+  var places = List<Int?>.filled(cards.size, none)
+  for ahead, ranked in ranks { places[ranked.lot] = ahead + 1 }
+  places
+}
