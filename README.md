@@ -34,9 +34,38 @@ A card is one line: a name, a colon, three snatches, a `|` and three clean and j
 | `83>85>84+` | a declaration of 83, changes to 85 and then 84, and a good lift of 84 |
 | `.` | an attempt that wasn't taken |
 
-An athlete has one card. If two share a name, add something to tell them apart, as in `Ann Lee #12`.
+An athlete has one card in the whole file. If two share a name, add something to tell them apart, as in `Ann Lee #12`.
 
 A line such as `[Women 59 kg]` is a heading, which names the weight class of the cards below it. Its name can't be empty or contain a `|`.
+
+## Places
+With `--places`, each class is placed three times, heaviest first: by total, by best snatch and by best clean and jerk. With this in `cards`:
+
+    [Women 59 kg]
+    Bo Kim: 90- 90- 90- | 120+ . .
+    Di Ross: 80+ 85+ 87- | 100+ 105+ 108-
+    Cy Diaz: 95+ 95+ . | 125+ . .
+    Ann Lee: 80+ 83>84- 84+ | 100+ 105>106>107+ 110-
+
+`out/liftcheck --step 1 --places cards` prints the athletes with a total by place, and then the other cards in file order:
+
+    [Women 59 kg]
+    1. Ann Lee: 191 (snatch 84 place 2, clean and jerk 107 place 2)
+    2. Di Ross: 190 (snatch 85 place 1, clean and jerk 105 place 3)
+    - Bo Kim: no total (no good snatch, clean and jerk 120 place 1)
+    - Cy Diaz: rejected
+    Places are provisional until the rejected cards are mended.
+
+A rejected card has no place, and pushes nobody down. The errors and the exit code are the same as without `--places`, when headings print nothing.
+
+A heading starts a group, which runs to the next heading. Headings with the same name are groups of one class, lifted in file order. Cards before the first heading are a class with no heading. Classes are printed in the order that they first appear, and one with no cards is left out.
+
+No place is shared. A tie goes to whoever got there first, by the first of these that differs:
+1. The earlier group.
+2. For the total only, the lighter best clean and jerk. For the total, 3 and 4 then look at the clean and jerk.
+3. The lower attempt number of the best lift. A `.` uses up its number.
+4. The lighter attempt just before that lift, and then the lighter one before that, after any changes and whether good or missed. A `.` is lighter than any weight.
+5. The earlier card, so type the cards in lot order.
 
 ## What's proved and what's tested
 Proved, for any file and any step, starting from the bytes that were typed:

@@ -1,10 +1,11 @@
-// liftcheck --step KG FILE
+// liftcheck --step KG [--places] FILE
 //
 // Prints a result for each card on standard output, and each error on standard error.
 import cli
 import io
 import system
 import ./sheet
+import ./standings
 import ./weight
 
 table Exit      | code: u8 {
@@ -20,9 +21,17 @@ table Exit      | code: u8 {
 //
 // It has three snatches, a | and three clean and jerks. > is a change, + is a good lift, - is a
 // miss, and . is an attempt that wasn't taken.
+//
+// A heading, such as [Women 59 kg] on a line of its own, starts a group of that weight class. With
+// --places, each class is placed by total, by snatch and by clean and jerk, as in:
+//
+//   1. Ann Lee: 191 (snatch 84 place 2, clean and jerk 107 place 1)
+//
+// A tie goes to whoever got there first.
 data Options {
   file: cli.FileOrDash,  // the cards, or - for standard input
   step: Text,            // the least that the weight must rise after a good lift, such as 1 or 2.5
+  places: Bool,          // list the athletes by class, with their places
 }
 
 Options is cli.Cli { file as "FILE", step as "-s --step KG" }
@@ -43,14 +52,25 @@ fn main() -> u8 {
   }
 
   // What's printed is what came of that check, and it's printed once.
-  claim before print_results(printed) { last sheet.check returned checked and checked == printed }
+  claim before print_results(printed, _) {
+    last sheet.check returned checked and checked == printed
+  }
+
+  // It's placed just if that was asked for, and under the headings of what was checked.
+  claim before print_results(_, headings) {
+    (any cli.read<Options>(_, _, _, _, _) returned given { given.places == (headings is not none) })
+      and if headings is some(names) {
+        any sheet.check(cards, _) returned _ { names == sheet.group_names(cards) }
+      }
+  }
+
   claim print_results.calls.size <= 1
   claim never uses Stdout except [print_results, cli.read, cli.report]
 
   // After a check, the exit code says whether the results were lost, or else a card was rejected.
   claim (result == 3) == print_results failed _
   claim after sheet.check(_, _) returned _ { print_results called }
-  claim every print_results(printed) returned _ {
+  claim every print_results(printed, _) returned _ {
     result == if every outcome in printed { outcome.verdict is :scored(_) } { 0 } else { 1 }
   }
 
@@ -68,7 +88,8 @@ fn main() -> u8 {
     for error in outcome.errors(options.file.text()) { io.print_error(error) }
   }
 
-  print_results(outcomes) catch e {
+  group_names = if options.places { sheet.group_names(input) } else { none }
+  print_results(outcomes, group_names) catch e {
     return io.report(Exit.cannot_write.code, "liftcheck: the results are incomplete: {e}")
   }
 
@@ -76,10 +97,20 @@ fn main() -> u8 {
   if is_any_rejected { Exit.some_rejected.code } else { Exit.all_accepted.code }
 }
 
-fn print_results(outcomes: [sheet.Outcome]) {
+// Given the groups' names, it prints the places.
+fn print_results(outcomes: [sheet.Outcome], group_names: List<Text>?) {
   claim if succeeds {
-    io.printed() == outcomes.flat_map(outcome => "{outcome.summary()}\n".bytes)
+    if group_names is some(names) {
+      io.printed() == standings.report(outcomes, names).bytes
+    } else {
+      io.printed() == outcomes.flat_map(outcome => "{outcome.summary()}\n".bytes)
+    }
   }
 
-  io.with_stdout(add => for outcome in outcomes { add("{outcome.summary()}\n") })
+  if group_names is some(names) {
+    report = standings.report(outcomes, names)
+    io.with_stdout(add => add(report))
+  } else {
+    io.with_stdout(add => for outcome in outcomes { add("{outcome.summary()}\n") })
+  }
 }

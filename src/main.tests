@@ -123,3 +123,164 @@ test "headings print nothing, and a card's name may still have brackets" with sc
     expect run_command("--step 1 meet") == CommandResult { stdout: results }
   })
 }
+
+// Expects these lines from --places, and the same errors and exit code as without it.
+fn expect_places(cards: Str, lines: Str, step: Str = "1", error: Str = "") {
+  scenarios.run(main, autostart: false, files: [("cards", cards)], () => {
+    plain = run_command("--step {step} cards")
+    expect plain.exit_code == (if error == "" { 0 } else { 1 }) and plain.stderr.contains(error)
+    expect run_command("--step {step} --places cards")
+      == CommandResult { ..plain, stdout: if lines == "" { "" } else { "{lines}\n" } }
+  })
+}
+
+test "each class is placed by total and in each event, and a rejected card makes it provisional"
+    with scenarios {
+  cards = """
+    [Women 59 kg]
+    Bo Kim: 90- 90- 90- | 120+ . .
+    Di Ross: 80+ 85+ 87- | 100+ 105+ 108-
+    Cy Diaz: 95+ 95+ . | 125+ . .
+    Ann Lee: 80+ 83>84- 84+ | 100+ 105>106>107+ 110-
+
+    [Men 73 kg]
+    Ed Fox: 120+ 125- 125- | 150+ . .
+    Gus Hale: 118+ 122+ . | 150- 150- 150-
+    """
+  lines = """
+    [Women 59 kg]
+    1. Ann Lee: 191 (snatch 84 place 2, clean and jerk 107 place 2)
+    2. Di Ross: 190 (snatch 85 place 1, clean and jerk 105 place 3)
+    - Bo Kim: no total (no good snatch, clean and jerk 120 place 1)
+    - Cy Diaz: rejected
+    Places are provisional until the rejected cards are mended.
+
+    [Men 73 kg]
+    1. Ed Fox: 270 (snatch 120 place 2, clean and jerk 150 place 1)
+    - Gus Hale: no total (snatch 122 place 1, no good clean and jerk)
+    """
+  expect_places(cards, lines, error: "cards:4:14:")
+}
+
+test "equal totals go to the lighter clean and jerk, and then the earlier attempt" with scenarios {
+  cards = """
+    Ann: 80+ . . | 102.5+ . .
+    Bo: . . 82.5+ | 95+ 97.5+ 100+
+    Cy: 80+ 82.5+ . | 97.5+ 100+ 105-
+    """
+  lines = """
+    1. Cy: 182.5 (snatch 82.5 place 1, clean and jerk 100 place 2)
+    2. Bo: 182.5 (snatch 82.5 place 2, clean and jerk 100 place 3)
+    3. Ann: 182.5 (snatch 80 place 3, clean and jerk 102.5 place 1)
+    """
+  expect_places(cards, lines, step: "2.5")
+}
+
+test "equal lifts go to the lighter attempts before them" with scenarios {
+  cards = """
+    [Women 64 kg]
+    Ann: 80+ 83+ 85+ | 100+ 101>104+ 106+
+    Bo: 78+ 83- 85+ | 102+ 105>103- 106+
+    Cy: 81+ 82+ 85+ | 99+ 104+ 106+
+    Di: 84+ . 85+ | 100+ 104- 106+
+    """
+  lines = """
+    [Women 64 kg]
+    1. Bo: 191 (snatch 85 place 3, clean and jerk 106 place 1)
+    2. Cy: 191 (snatch 85 place 2, clean and jerk 106 place 2)
+    3. Ann: 191 (snatch 85 place 4, clean and jerk 106 place 3)
+    4. Di: 191 (snatch 85 place 1, clean and jerk 106 place 4)
+    """
+  expect_places(cards, lines)
+}
+
+test "the groups of a class are placed together, and an empty class prints nothing" with scenarios {
+  cards = """
+    Guest: 60+ . . | 70+ . .
+    [ Men  81 kg ]
+    Al: 115+ 118+ 120+ | 145+ 150+ 152+
+    [Men 89 kg]
+    [Men 96 kg]
+    Bob: 140+ . . | 170+ . .
+    \u{feff}[MEN 81 KG]
+    Cal: 122+ . . | 150+ . .
+    Dan: 120+ . . | 153+ . .
+    """
+  lines = """
+    1. Guest: 130 (snatch 60 place 1, clean and jerk 70 place 1)
+
+    [Men 81 kg]
+    1. Dan: 273 (snatch 120 place 3, clean and jerk 153 place 1)
+    2. Al: 272 (snatch 120 place 2, clean and jerk 152 place 2)
+    3. Cal: 272 (snatch 122 place 1, clean and jerk 150 place 3)
+
+    [Men 96 kg]
+    1. Bob: 310 (snatch 140 place 1, clean and jerk 170 place 1)
+    """
+  expect_places(cards, lines)
+}
+
+test "an athlete has one card in the whole file" with scenarios {
+  cards = """
+    [Women 59 kg]
+    Ann: 90+ . . | 110+ . .
+    Bo: 80+ . . | 100+ . .
+    [Women 64 kg]
+    ANN: 91+ . . | 111+ . .
+    [Women 71 kg]
+    Cy: 70- 70- 70- | . . .
+    """
+  lines = """
+    [Women 59 kg]
+    1. Bo: 180 (snatch 80 place 1, clean and jerk 100 place 1)
+    - Ann: rejected
+    Places are provisional until the rejected cards are mended.
+
+    [Women 64 kg]
+    - ANN: rejected
+    Places are provisional until the rejected cards are mended.
+
+    [Women 71 kg]
+    - Cy: no total (no good snatch, no good clean and jerk)
+    """
+  expect_places(cards, lines, error: "another card")
+}
+
+test "a mistyped heading is a rejected card, and starts no group" with scenarios {
+  cards = """
+    [Women 59 kg]
+    Ann: 80+ . . | 100+ . .
+    [Women 64 kg
+    Bo: 85+ . . | 105+ . .
+    []
+    [Cy: 90+ . . | 110+ . .]
+    """
+  lines = """
+    [Women 59 kg]
+    1. Bo: 190 (snatch 85 place 1, clean and jerk 105 place 1)
+    2. Ann: 180 (snatch 80 place 2, clean and jerk 100 place 2)
+    - (line 3): rejected
+    - (line 5): rejected
+    - [Cy: rejected
+    Places are provisional until the rejected cards are mended.
+    """
+  expect_places(cards, lines, error: "cards:3:1:")
+}
+
+test "with no cards there are no places" with scenarios {
+  expect_places(each("", "[Women 59 kg]\n\n[Men 73 kg]\n"), "")
+}
+
+test "a heading can't send control codes to the terminal" with scenarios {
+  expect_places(
+    "\u{feff}[A\u{1b}[8m]\r\nBo: 1+ . . | . . .\r\n",
+    "[A\u{fffd}[8m]\n- Bo: no total (snatch 1 place 1, no good clean and jerk)",
+  )
+}
+
+test "the help shows headings and places" with scenarios {
+  with_sheet("", () => {
+    help = run_command("--help").stdout
+    expect help.contains("[Women 59 kg]") and help.contains("--places")
+  })
+}

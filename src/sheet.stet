@@ -217,11 +217,15 @@ fn other_card(line: Int) -> Problem {
   Problem { column: 1, reason: "this athlete has another card, on line {line}" }
 }
 
-// The card's line in the results.
-pub fn Outcome.summary(self) -> Text {
+// The card's line in the results, with its place in each event if one is given.
+pub fn Outcome.summary(self, snatch_place: Int? = none, clean_and_jerk_place: Int? = none) -> Text {
   who = if @name.is_empty() { "(line {@line})" } else { printf.replace_control_chars(@name) }
   match @verdict {
-    :scored(score) => "{who}: {describe_total(score)} ({describe_lifts(score)})"
+    :scored(score) => {
+      snatch = describe_lift(:snatch, score.snatch, snatch_place)
+      clean_and_jerk = describe_lift(:clean_and_jerk, score.clean_and_jerk, clean_and_jerk_place)
+      "{who}: {describe_total(score)} ({snatch}, {clean_and_jerk})"
+    }
     :rejected(_) => "{who}: rejected"
   }
 }
@@ -238,14 +242,8 @@ fn describe_total(score: Score) -> Text {
   if score.total() is some(total) { weight.show(total) } else { "no total" }
 }
 
-fn describe_lifts(score: Score) -> Text {
-  "{describe_lift(:snatch, score.snatch)}, {describe_lift(:clean_and_jerk, score.clean_and_jerk)}"
-}
-
-fn describe_lift(event: Event, best: Lift?) -> Text {
-  if best is some(lift) {
-    "{event.title} {weight.show(lift.weight)}"
-  } else {
-    "no good {event.title}"
-  }
+fn describe_lift(event: Event, best: Lift?, place: Int?) -> Text {
+  lift = best else return "no good {event.title}"
+  text = "{event.title} {weight.show(lift.weight)}"
+  if place is some(number) { "{text} place {number}" } else { text }
 }
