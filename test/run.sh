@@ -3,10 +3,11 @@
 set -eu
 
 # Checks the file `cards`, saves what's printed in `out` and `err`, and expects an exit code. A
-# second argument names a file to use in place of `out`.
+# second argument names a file to use in place of `out`. $options go on the command line.
+options=
 check_cards() {
   code=0
-  "$PROGRAM" --step 1 cards > "${2:-out}" 2> err || code=$?
+  "$PROGRAM" --step 1 $options cards > "${2:-out}" 2> err || code=$?
   [ "$code" = "$1" ] || { echo "expected exit code $1, but got $code: $(head -n 3 err)"; exit 1; }
 }
 
@@ -57,3 +58,25 @@ expect_lost_results
 check_cards 1
 [ "$(wc -l < err)" -eq 199998 ]
 expect_last_line err 'cards:1:400004: snatch 1: the change to 1 is over the limit of 2 changes'
+
+# Places for many cards that are all tied, in one group and then in a group each.
+options=--places
+card='80+ 83>84- 84+ | 100+ 105>106>107+ 110-'
+seq 200000 | sed 's/.*/&. Lifter &: 191 (snatch 84 place &, clean and jerk 107 place &)/' > tied
+seq 200000 | sed "s/.*/Lifter &: $card/" > cards
+check_cards 0
+cmp tied out
+seq 200000 | awk -v card="$card" '{ print "[Open]\nLifter " $1 ": " card }' > cards
+check_cards 0
+{ echo '[Open]'; cat tied; } | cmp - out
+
+# Places for many classes.
+seq 200000 | awk -v card="$card" '{ print "[Class " $1 "]\nLifter " $1 ": " card }' > cards
+check_cards 0
+[ "$(wc -l < out)" -eq 599999 ]
+expect_last_line out '1. Lifter 200000: 191 (snatch 84 place 1, clean and jerk 107 place 1)'
+
+# Places that can't be written give exit code 3 too.
+expect_lost_results
+echo 'Ann: 80+ 80+ . | 100+ . .' > cards
+expect_lost_results
