@@ -9,17 +9,31 @@ spec fn is_same_class(name: Str, other: Str) -> Bool {
   sheet.athlete_key(name) == sheet.athlete_key(other)
 }
 
+// Whether `first` is the first group with the same name as `group`.
+spec fn is_first_of(group_names: [Text], first: Int, group: Int) -> Bool {
+  0 <= first <= group < group_names.size
+    and is_same_class(group_names[first], group_names[group])
+    and every earlier in 0..first { not is_same_class(group_names[earlier], group_names[group]) }
+}
+
 // For each group, the first group of its class.
 fn first_groups(group_names: [Text]) -> List<Int> {
   claim result.size == group_names.size
-  claim every group, first in result {
-    0 <= first <= group
-      and is_same_class(group_names[first], group_names[group])
-      and every earlier in 0..first { not is_same_class(group_names[earlier], group_names[group]) }
-  }
+  claim every group, first in result { is_first_of(group_names, first, group) }
 
   var by_key = Map<Text?, Int>(), firsts = List<Int>()
   for group, name in group_names {
+    // The map has the first group of each class so far.
+    invariant every done in 0..group { by_key.has(sheet.athlete_key(group_names[done])) }
+    invariant every key, first in by_key {
+      0 <= first < group
+        and sheet.athlete_key(group_names[first]) == key
+        and every earlier in 0..first { sheet.athlete_key(group_names[earlier]) != key }
+    }
+
+    invariant firsts.size == group
+    invariant every done, first in firsts { is_first_of(group_names, first, done) }
+
     firsts.push(by_key.get_or_insert(sheet.athlete_key(name), group))
   }
 

@@ -83,6 +83,8 @@ Rank is Ordered
 
 // It's none if the card has no place.
 fn rank(card: Outcome, placing: Placing, lot: Int) -> Rank? {
+  claim (result is none) == (lifted(card, placing) is none)
+
   :scored(score) = card.verdict else return none
   best = try if placing == :snatch { score.snatch } else { score.clean_and_jerk }
   kilograms = if placing == :total { try score.total() } else { best.weight }
@@ -97,18 +99,58 @@ fn rank(card: Outcome, placing: Placing, lot: Int) -> Rank? {
   }
 }
 
+spec fn is_rank_of(ranked: Rank, cards: [Outcome], placing: Placing) -> Bool {
+  cards.get(ranked.lot) is some(card) and rank(card, placing, ranked.lot) == ranked
+}
+
+// The ranks of the cards that have one, with the winner's first.
+fn sorted_ranks(cards: [Outcome], placing: Placing) -> List<Rank> {
+  claim every ranked in result { is_rank_of(ranked, cards, placing) }
+  claim every lot, card in cards {
+    if lifted(card, placing) is not none {
+      any ranked in result { ranked.lot == lot }
+    }
+  }
+
+  claim every later in 0..result.size {
+    every earlier in 0..later { result[earlier] < result[later] }
+  }
+
+  var ranks = List<Rank>()
+  for lot, card in cards {
+    invariant every ranked in ranks { ranked.lot < lot and is_rank_of(ranked, cards, placing) }
+    invariant every done in 0..lot {
+      if lifted(cards[done], placing) is not none {
+        any ranked in ranks { ranked.lot == done }
+      }
+    }
+
+    invariant ranks.all_distinct(ranked => ranked.lot)
+
+    if rank(card, placing, lot) is some(ranked) { ranks.push(ranked) }
+  }
+
+  ranks.sort()
+  ranks
+}
+
 // The place of each of a class's cards, which are in file order.
 pub fn place(cards: [Outcome], placing: Placing) -> List<Int?> {
   claim is_fair(result, cards, placing)
   claim is_unbroken(result)
 
-  var ranks = List<Rank>()
-  for lot, card in cards {
-    if rank(card, placing, lot) is some(ranked) { ranks.push(ranked) }
+  ranks = sorted_ranks(cards, placing)
+  var places = List<Int?>.filled(cards.size, none)
+  for ahead, ranked in ranks {
+    // Just the ranks so far have places.
+    invariant places.size == cards.size
+    invariant every done in 0..ahead { places[ranks[done].lot] == done + 1 }
+    invariant every lot, given in places {
+      if given is some(number) { 1 <= number <= ahead and ranks[number - 1].lot == lot }
+    }
+
+    places[ranked.lot] = ahead + 1
   }
 
-  ranks.sort()
-  var places = List<Int?>.filled(cards.size, none)
-  for ahead, ranked in ranks { places[ranked.lot] = ahead + 1 }
   places
 }

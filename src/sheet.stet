@@ -98,7 +98,17 @@ pub fn group_names(input: [u8]) -> List<Text> {
   }
 
   var names: List<Text> = [""]
-  for line in without_byte_order_mark(input).lines() {
+  spec lines = lines_of(input)
+  for index, line in without_byte_order_mark(input).lines() {
+    invariant names.size == 1 + headings_in(lines, index) and names[0] == ""
+    invariant every at in 0..index {
+      if grammar.heading_of(lines[at]) is some(typed) {
+        names.get(headings_in(lines, at + 1)) == notation.name_of(typed)
+      }
+    }
+
+    prove line == lines[index]
+    prove headings_in(lines, index + 1) == headings_in(lines, index) + Int(grammar.is_heading(line))
     if notation.read_heading(line) is some(name) { names.push(name) }
   }
 
