@@ -77,14 +77,20 @@ Proved, for any file and any step, starting from the bytes that were typed:
 - In an event that passes, no declaration or change is below any earlier attempt, or repeats a weight that was already lifted.
 - An accepted card's total is exactly its best good snatch plus its best good clean and jerk. It has no total exactly when an event has no good lift.
 - Nothing on another line changes your result, unless it has your name. Which names count as the same is only tested.
-- The command checks all that it read, with the step that it was given, and prints each result once, in order. Once its command line is accepted, it exits with 0 or 1 only after that, and the code says rightly whether a card was rejected. If it's told that the results couldn't be written, it exits with 3.
+- A line is taken for a heading exactly when it's a name in brackets, with nothing that can be seen around them. A line with a `|`, as every legal card has, never is.
+- Every card is in exactly one class, that of the last heading above it, with the same result as without `--places`. Headings are one class just when their names count as the same, and the first gives the class its name and its turn.
+- In each of a class's three placings, just the accepted cards with a total, or a good lift in that event, have a place. One is above another exactly when it lifted more, or the same and wins by the five rules for a tie. The places run 1, 2, 3 and so on, with no gap or repeat.
+- A class's places depend only on its own cards' results, groups and order. So a card in another class doesn't change them, unless it shares a name with one of those.
+- Putting a class's cards in order for listing loses and repeats none. Those with a total come first, by place, and the others follow in file order.
+- The command checks all that it read, with the step that it was given. It prints each result once, in order, or with `--places` it prints the report on those results and that file's headings. Once its command line is accepted, it exits with 0 or 1 only after that, and the code says rightly whether a card was rejected. If it's told that the results couldn't be written, it exits with 3.
 
-The proofs take the notation from src/grammar.stet, and the places of typing mistakes from src/mistakes.stet. They're about runs that finish, and don't rule out a crash or running out of memory. `stet prove --list-claims` lists them.
+The proofs take the notation from src/grammar.stet, the places of typing mistakes from src/mistakes.stet, and the rules for a tie from `wins_tie` in src/places.stet. They're about runs that finish, and don't rule out a crash or running out of memory. `stet prove --list-claims` lists them.
 
 Only tested:
-- Which names are the same.
+- Which names are the same, for athletes and for classes.
 - Turning a result into its printed line, including the digits of the total.
+- Putting the report for `--places` together from the classes and their places: its headings, each card's line, the empty lines and the line that says places are provisional.
 - The rest of each error's words, and printing the errors as FILE:LINE:COLUMN.
 - Reading the command line and the file, refusing them only when they're wrong, and the exit codes 2 and 141.
 
-The tests compare whole sheets with a separate model, and damaged cards with a second reader. They try names with every letter that has a case, and with every invisible character. They also run the built program on 200,000 cards, and with a full disk for exit code 3.
+The tests compare whole sheets and their places with separate models, and damaged cards with a second reader. They try names with every letter that has a case, and with every invisible character. They also run the built program on 200,000 cards, also placing them when all are tied or each has its own class, and with a full disk for exit code 3.

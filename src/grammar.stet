@@ -114,11 +114,12 @@ pub spec fn is_unseen(typed: [u8]) -> Bool {
   every char in text.chars { is_empty_space(char) or unicode.category(char) == :control }
 }
 
-// The name between a heading's brackets, or none if the line isn't a heading.
+// The name between a heading's brackets, or none if the line isn't a heading. A | can be seen, so
+// to have none in the name is to have none on the line.
 pub spec fn heading_of(line: [u8]) -> List<u8>? {
   (before, some(rest)) = line.cut('[') else return none
   (name, some(after)) = rest.cut_last(']') else return none
-  is_name = name.utf8() is not none and not is_unseen(name) and not name.has('|')
+  is_name = name.utf8() is not none and not is_unseen(name) and not line.has('|')
   if is_unseen(before) and is_name and is_unseen(after) { name } else { none }
 }
 

@@ -41,11 +41,15 @@ pub fn read_heading(line: [u8]) -> Text? {
   claim (result is not none) == grammar.is_heading(line)
   claim if grammar.heading_of(line) is some(typed) { result == name_of(typed) }
 
+  // A legal card has a |, so it never vanishes as a heading.
+  claim if line.has('|') { result is none }
+
+  if line.has('|') { return none }
   (before, some(rest)) = line.cut('[') else return none
   (typed, some(after)) = rest.cut_last(']') else return none
   if not is_unseen(try before.utf8()) or not is_unseen(try after.utf8()) { return none }
   name = try typed.utf8()
-  if is_unseen(name) or name.has('|') { return none }
+  if is_unseen(name) { return none }
   unicode.words(name).join(" ")
 }
 

@@ -139,6 +139,22 @@ pub fn place(cards: [Outcome], placing: Placing) -> List<Int?> {
   claim is_fair(result, cards, placing)
   claim is_unbroken(result)
 
+  // Whatever the rules for ties say, nobody who lifted less is above me, and nor is a rejected
+  // card.
+  claim every at, card in cards {
+    if card.verdict is :rejected(_) { result[at] is none }
+  }
+
+  claim every me in 0..cards.size {
+    every rival in 0..cards.size {
+      if result[me] is some(mine) and result[rival] is some(theirs) and theirs < mine {
+        lifted(cards[me], placing) is some(my_grams)
+          and lifted(cards[rival], placing) is some(their_grams)
+          and their_grams >= my_grams
+      }
+    }
+  }
+
   ranks = sorted_ranks(cards, placing)
   var places = List<Int?>.filled(cards.size, none)
   for ahead, ranked in ranks {
@@ -153,4 +169,51 @@ pub fn place(cards: [Outcome], placing: Placing) -> List<Int?> {
   }
 
   places
+}
+
+// A card in another class can only move my class's cards to other lines, unless it shares a name
+// with one of them. That changes no place.
+pub proof fn lines_change_no_place(cards: [Outcome], moved: [Outcome], placing: Placing) {
+  require cards.size == moved.size
+  require every at, card in cards {
+    moved[at].verdict == card.verdict and moved[at].group == card.group
+  }
+
+  claim place(cards, placing) == place(moved, placing)
+
+  (was, now) = (place(cards, placing), place(moved, placing))
+  prove every at in 0..cards.size { lifted(cards[at], placing) == lifted(moved[at], placing) }
+  prove is_same_order(was, now)
+  prove every at in 0..was.size { was[at] == now[at] } by {
+    if was[at] is some(number) { order_fixes_places(was, now, at, number) }
+  }
+}
+
+// Whether the same cards are placed, and in the same order.
+spec fn is_same_order(was: [Int?], now: [Int?]) -> Bool {
+  was.size == now.size
+    and (every at in 0..was.size { (was[at] is none) == (now[at] is none) })
+    and every me in 0..was.size {
+      every rival in 0..was.size {
+        if was[me] is some(a)
+            and was[rival] is some(b)
+            and now[me] is some(c)
+            and now[rival] is some(d) {
+          (a < b) == (c < d)
+        }
+      }
+    }
+}
+
+// With no gap or repeat, there's only one way to number an order.
+proof fn order_fixes_places(was: [Int?], now: [Int?], at: Int, number: Int) {
+  require is_unbroken(was), is_unbroken(now), is_same_order(was, now)
+  require 0 <= at < was.size, was[at] == number
+  decreases number
+  claim now[at] == number
+
+  if was.find(number - 1) is some(above) { order_fixes_places(was, now, above, number - 1) }
+  if now[at] is some(other) and now.find(other - 1) is some(above) and was[above] is some(earlier) {
+    order_fixes_places(was, now, above, earlier)
+  }
 }
