@@ -32,7 +32,6 @@ fn first_groups(group_names: [Text]) -> List<Int> {
     }
 
     invariant firsts.size == group
-    invariant every done, first in firsts { is_first_of(group_names, first, done) }
 
     firsts.push(by_key.get_or_insert(sheet.athlete_key(name), group))
   }

@@ -119,11 +119,6 @@ fn sorted_ranks(cards: [Outcome], placing: Placing) -> List<Rank> {
   var ranks = List<Rank>()
   for lot, card in cards {
     invariant every ranked in ranks { ranked.lot < lot and is_rank_of(ranked, cards, placing) }
-    invariant every done in 0..lot {
-      if lifted(cards[done], placing) is not none {
-        any ranked in ranks { ranked.lot == done }
-      }
-    }
 
     invariant ranks.all_distinct(ranked => ranked.lot)
 
@@ -182,7 +177,6 @@ pub proof fn lines_change_no_place(cards: [Outcome], moved: [Outcome], placing: 
   claim place(cards, placing) == place(moved, placing)
 
   (was, now) = (place(cards, placing), place(moved, placing))
-  prove every at in 0..cards.size { lifted(cards[at], placing) == lifted(moved[at], placing) }
   prove is_same_order(was, now)
   prove every at in 0..was.size { was[at] == now[at] } by {
     if was[at] is some(number) { order_fixes_places(was, now, at, number) }
