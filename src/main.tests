@@ -284,3 +284,98 @@ test "the help shows headings and places" with scenarios {
     expect help.contains("[Women 59 kg]") and help.contains("--places")
   })
 }
+
+test "a note follows a card or a heading, or has a line to itself" with scenarios {
+  cards = """
+    # Referees: Ng, Ruiz and Roy
+    [Women 59 kg]  # group B
+    Ann Lee: 80+ 83- 83+ | 100+ 105+ .  # the jury allowed the 105
+    Bo Kim: 90- 90- 90- | . . .\t# withdrew, elbow
+
+    """
+  results = """
+    Ann Lee: 188 (snatch 83, clean and jerk 105)
+    Bo Kim: no total (no good snatch, no good clean and jerk)
+
+    """
+  with_sheet(cards, () => {
+    expect run_command("--step 1 meet") == CommandResult { stdout: results }
+  })
+}
+
+test "a note needs no space before it, and may be empty" with scenarios {
+  cards = "Ann Lee: 80+ 83- 83+ | 100+ 105+ 107-# jury: 2|1 # see [form 4]\r\n"
+    + "Di Ross: 80+ 85+ 87- | 100+ 105+ .#\r\n"
+  results = """
+    Ann Lee: 188 (snatch 83, clean and jerk 105)
+    Di Ross: 190 (snatch 85, clean and jerk 105)
+
+    """
+  with_sheet(cards, () => {
+    expect run_command("--step 1 meet") == CommandResult { stdout: results }
+  })
+}
+
+test "a line with only a note counts in line numbers" with scenarios {
+  cards = """
+    # Day 1
+    #
+    Cy Diaz: 70+ 70+ 72- | 90+ 93+ 95- # checked by the marshal
+    Di Ross: 80+ 85+ 87- | 100+ 105+ 108-
+
+    """
+  with_sheet(cards, () => {
+    result = run_command("--step 1 meet")
+    expect result.stdout == "Cy Diaz: rejected\nDi Ross: 190 (snatch 85, clean and jerk 105)\n"
+    expect result.exit_code == 1 and result.stderr.starts_with("meet:3:14:")
+  })
+}
+
+test "an attempt in a note is missing from the card" with scenarios {
+  with_sheet("Bo Kim: 90+ 93- 93+ | 120+ 125- # 125+\n", () => {
+    result = run_command("--step 1 meet")
+    expect result.stdout == "Bo Kim: rejected\n"
+    expect result.exit_code == 1 and result.stderr.starts_with("meet:1:33:")
+  })
+}
+
+test "a heading that's struck out starts no group" with scenarios {
+  cards = """
+    [Men 73 kg] # platform A | session 2
+    Ed Fox: 120+ 125+ 128- | 150+ 155- 155+
+      # [Men 81 kg]
+    Al Roy: 120+ 125+ 128- | 150+ 155+ 158- # record attempt
+
+    """
+  lines = """
+    [Men 73 kg]
+    1. Al Roy: 280 (snatch 125 place 2, clean and jerk 155 place 1)
+    2. Ed Fox: 280 (snatch 125 place 1, clean and jerk 155 place 2)
+    """
+  expect_places(cards, lines)
+}
+
+test "a note tells neither two athletes nor two classes apart" with scenarios {
+  cards = """
+    [Women 59 kg] # group B
+    Ann Lee: 80+ . . | 100+ . . # first card
+    Bo Kim: 70+ . . | 90+ . .
+    [women 59 KG] # group A
+    Ann Lee: 82+ . . | 102+ . . # second card
+    Di Ross: 70+ . . | 90+ . .
+
+    """
+  lines = """
+    [Women 59 kg]
+    1. Bo Kim: 160 (snatch 70 place 1, clean and jerk 90 place 1)
+    2. Di Ross: 160 (snatch 70 place 2, clean and jerk 90 place 2)
+    - Ann Lee: rejected
+    - Ann Lee: rejected
+    Places are provisional until the rejected cards are mended.
+    """
+  expect_places(cards, lines, error: "cards:2:1:")
+}
+
+test "a file with only notes prints nothing" with scenarios {
+  expect_places("# Club open\n\t# Weigh-in: 08:00\n#", "")
+}

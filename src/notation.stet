@@ -80,6 +80,17 @@ pub fn read_entry(line: [u8]) -> Entry {
   Entry { name, card, problems }
 }
 
+// Whether the text looks like a card's events, even with mistakes: it has a |, and an attempt or a
+// dot that can be read.
+pub fn has_attempts(typed: [u8]) -> Bool {
+  text = typed.utf8_lossy()
+  (snatch, some(rest)) = Span { text }.cut('|') else return false
+  (snatch.words() + rest.words()).any(word => {
+    var ignored = List<Problem>()
+    word.text == not_taken or read_attempt(word, :snatch, 1, edit ignored) is not none
+  })
+}
+
 // How an attempt is named in a message, as in "snatch 2".
 pub fn attempt_title(event: Event, number: Int) -> Text { "{event.title} {number}" }
 
@@ -88,7 +99,8 @@ pub fn is_invisible(char: Char) -> Bool {
   unicode.is_default_ignorable(char) or (unicode.category(char) == :control and not char.is_space())
 }
 
-fn is_unseen(text: Str) -> Bool {
+// Whether nothing in the text can be seen.
+pub fn is_unseen(text: Str) -> Bool {
   text.chars.all(char => char.is_space() or is_invisible(char))
 }
 

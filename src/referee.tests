@@ -73,7 +73,7 @@ fn best_lifts(line: [u8]) -> (Int, Int)? {
   snatch = try reader.event()
   _ = try reader.accept("|")
   clean_and_jerk = try reader.event()
-  if reader.rest.is_empty() { (snatch, clean_and_jerk) } else { none }
+  if reader.rest.is_empty() or reader.rest[0] == '#' { (snatch, clean_and_jerk) } else { none }
 }
 
 // Expects the line to be accepted exactly when it should be, and then with the right lifts.
@@ -92,7 +92,7 @@ fn slips(card: [u8]) -> List<List<u8>> {
   var lines = List<List<u8>>()
   for at in 0..=card.size {
     (before, after) = (card[..at], card[at..])
-    for key in "0123456789.>+-|:, \te".bytes {
+    for key in "0123456789.>+-|:, \te#".bytes {
       lines.push(concat([before, [key], after]))
       if after.size >= 1 { lines.push(concat([before, [key], after[1..]])) }
     }
@@ -116,8 +116,9 @@ test "a card with any one slip is rejected, or scored for what it then says" {
 
   lines = slips(card)
   for line in lines {
-    [outcome] = sheet.check(line, 1) else panic("one line has one result")
-    expect_agreement(line, outcome)
+    outcomes = sheet.check(line, 1)
+    expect outcomes.size == if line[0] == '#' { 0 } else { 1 }
+    for outcome in outcomes { expect_agreement(line, outcome) }
   }
 
   // Both answers come up.

@@ -5,6 +5,7 @@ import ./card { Card, Event, Lift, Score }
 import ./grammar
 import ./mistakes
 import ./notation { Entry, Problem }
+import ./notes
 import ./verdict { Verdict }
 import ./weight { Weight }
 
@@ -99,7 +100,7 @@ pub fn group_names(input: [u8]) -> List<Text> {
 
   var names: List<Text> = [""]
   spec lines = lines_of(input)
-  for index, line in without_byte_order_mark(input).lines() {
+  for index, line in read_lines(input) {
     invariant names.size == 1 + headings_in(lines, index) and names[0] == ""
     invariant every at in 0..index {
       if grammar.heading_of(lines[at]) is some(typed) {
@@ -115,7 +116,10 @@ pub fn group_names(input: [u8]) -> List<Text> {
   names
 }
 
-fn without_byte_order_mark(input: [u8]) -> [u8] { input.strip_prefix(byte_order_mark) else input }
+// The file's lines, each without its note.
+fn read_lines(input: [u8]) -> List<[u8]> {
+  (input.strip_prefix(byte_order_mark) else input).lines().map(line => notes.strip(line))
+}
 
 spec fn is_read_from(lines: [List<u8>], row: Row) -> Bool {
   line = lines.get(row.line - 1) else return false
@@ -131,7 +135,7 @@ fn read_rows(input: [u8]) -> List<Row> {
   claim every row in result { is_read_from(lines_of(input), row) }
 
   var rows = List<Row>(), group = 0
-  for index, line in without_byte_order_mark(input).lines() {
+  for index, line in read_lines(input) {
     invariant group == headings_in(lines_of(input), index)
     invariant rows.map(row => row.line) == card_lines(lines_of(input)[..index])
     invariant every row in rows { is_read_from(lines_of(input), row) }

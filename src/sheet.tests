@@ -136,7 +136,7 @@ test "a damaged card is scored for what it says, or has errors in its line" (
   if byte is some(damage) { input[at] = damage } else { input.truncate(at + 1) }
 
   outcomes = check(input, 1)
-  expect not outcomes.is_empty()
+  expect outcomes.is_empty() == (input[0] == '#')
   for outcome in outcomes {
     line = input.lines()[outcome.line - 1]
     referee.expect_agreement(line, outcome)

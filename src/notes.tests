@@ -1,0 +1,56 @@
+import ./sheet
+
+fn printed(input: [u8]) -> List<Text> {
+  sheet.check(input, 1).flat_map(outcome => [outcome.summary()] + outcome.errors("meet"))
+}
+
+test "a note may hold anything, after a card, a heading or nothing" {
+  line = each("", " \t", "\u{feff}", "[A]", "[Day 1: A] ", "Ann: 80+ . . | . . .", "Ann: 80+ ")
+  note = each("", "#", "x", " a: b | [c]", "]", " Bo: 1+ . . | 1+ . .", "Bo: 1+ . . | 1+ . .")
+  expect strip("{line}#{note}") == line.bytes
+  expect strip(concat([line, "#", [0xff, 0], note])) == line.bytes
+}
+
+test "an error at the end of the line points at the #" {
+  expect printed("Zoë: 80+ . . # | . . .")
+    == ["Zoë: rejected", "meet:1:14: expected a | between the snatch and the clean and jerk"]
+  expect printed("Zoë: . . . | . . 80#+")
+    == ["Zoë: rejected", "meet:1:20: clean and jerk 3: expected + for a good lift or - for a miss"]
+}
+
+test "a # in a legal card's name starts no note" {
+  name = each("Ann Lee #12", "Ann#12", "#12 Ann Lee", "Ann # B", "Ann | C# #2", "[A] Ann #1")
+  note = each("", "#", " # Bo: 1+ . . | 1+ . .")
+  expect printed("{name}: 80+ . . | 100+ . .{note}")
+    == ["{name}: 180 (snatch 80, clean and jerk 100)"]
+}
+
+test "a card with a lot number has its own errors, and doesn't vanish" {
+  name = each("Ann #12", "#12 Ann")
+  expect printed("{name}: 80+ 83 . | . . .")
+    == ["{name}: rejected", "meet:1:16: snatch 2: expected + for a good lift or - for a miss"]
+}
+
+test "# and a space strike out any line" {
+  line = each("Ann: 80+ . . | . . .", "Ann #12: 80+ . . | . . .", "12 Ann: . . . | . . .", "[A]")
+  expect strip("# {line}").is_empty()
+}
+
+test "a note may start with a number, if it doesn't read as a card" {
+  note = each("#1", "#1 platform: Ng | Ruiz", "#2 jury: 2|1", "#3 Ann: 105+ allowed")
+  expect printed(note).is_empty()
+  expect strip("[A] #1: 80+ . . | . . .") == "[A] ".bytes
+}
+
+test "a note can't supply a missing colon, and isn't printed" {
+  line = each(
+    "Ann # withdrew: elbow",
+    "Ann # jury: 2|1",
+    "Ann 80+ . . | . . . # Bo: 1+ . . | . . .",
+    "Ann #12 80+ . . | . . . # Bo: 1+ . . | . . .",
+    "\u{0}\u{0}# Bo: 1+ . . | . . .",
+  )
+
+  expect printed(line)
+    == ["(line 1): rejected", "meet:1:1: a card starts with the athlete's name and a colon"]
+}
