@@ -54,3 +54,15 @@ test "a note can't supply a missing colon, and isn't printed" {
   expect printed(line)
     == ["(line 1): rejected", "meet:1:1: a card starts with the athlete's name and a colon"]
 }
+
+test "a number in a class's name starts no note" {
+  name = each("Session #2", "#2", "Day 1: Session #2 #B")
+  note = each("", "# [x]", " #3]", " # Bo: 1+ . . | 1+ . .")
+  expect sheet.group_names("[{name}]{note}") == ["", name]
+}
+
+test "a note can't supply a missing bracket" {
+  expect strip(each("[A # group B]", "[A # see [form 4]", "[A #2")) == "[A ".bytes
+  expect strip("[A] Ann: 80+ #1 [x]") == "[A] Ann: 80+ ".bytes
+  expect strip("[Ann: 80+ . . | . . . #1]") == "[Ann: 80+ . . | . . . ".bytes
+}
