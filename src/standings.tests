@@ -8,7 +8,7 @@ type Slot = good(Rise) | missed(Rise) | not_taken
 type Flaw = legal | mistyped | namesake
 type Title = light | heavy | open
 data Plan { snatch: [Slot; 3], clean_and_jerk: [Slot; 3], flaw: Flaw }
-type Line = heading(Title, is_in_capitals: Bool) | card(Plan)
+type Line = heading(Title, is_in_capitals: Bool) | card(Plan) | blank
 
 // An event as it was typed. `best` is 0 with no good lift, and `path` is that lift's number and
 // then the weights before it, latest first, with -1 for a dot.
@@ -96,12 +96,14 @@ fn expected_class(heading: Str, class: [Athlete]) -> Text {
   text + "Places are provisional until the rejected cards are mended.\n"
 }
 
-fn expect_model(lines: [Line]) {
+// `notes` has the note for each of the first lines, if it has one. The model pays them no heed.
+fn expect_model(lines: [Line], notes: [List<u8>?] = []) {
   namesakes = lines.count(line => line is :card(plan) and plan.flaw == :namesake)
   var input = "", athletes = List<Athlete>(), class: Title? = none, group = 0
   var headings: List<(Title?, Text)> = [(none, "")]
   for lot, line in lines {
     match line {
+      :blank => input += "\n"
       :heading(title, is_in_capitals) => {
         heading = "[{if is_in_capitals { title.name.upper_ascii() } else { Text(title.name) }}]\n"
         input += heading
@@ -125,10 +127,41 @@ fn expect_model(lines: [Line]) {
     if not members.is_empty() { expected.push(expected_class(heading, members)) }
   }
 
-  expect report(sheet.check(input, 1), sheet.group_names(input)) == expected.join("\n")
+  noted = with_notes(input, notes)
+  expect report(sheet.check(noted, 1), sheet.group_names(noted)) == expected.join("\n")
+}
+
+fn with_notes(input: Str, notes: [List<u8>?]) -> List<u8> {
+  var noted = List<u8>()
+  for at, line in input.lines() {
+    noted.extend(line)
+    if notes.get(at) is some(some(note)) {
+      noted.extend(if line.is_empty() { "# " } else { "#" })
+      noted.extend(note.filter(byte => byte != '\n'))
+    }
+
+    noted.push('\n')
+  }
+
+  noted
 }
 
 test "a meet's places match the model" (lines: List<Line>) { expect_model(lines) }
+
+test "notes of any bytes change no total, rejection or place" (
+  lines: List<Line>,
+  notes: List<List<u8>?>,
+) {
+  expect_model(lines, notes)
+}
+
+test "notes that look like cards or headings change no total, rejection or place" (
+  lines: List<Line>,
+) {
+  for note in ["Ann: 1+ . . | 1+ . .", "1: 1+ . . | 1+ . .", "[open]", "2]", " | 1+"] {
+    expect_model(lines, lines.map(_ => some(copy note.bytes)))
+  }
+}
 
 // Generated meets are small, so this one has every way to lift in each event, in two groups.
 test "a class with every kind of tie matches the model" {

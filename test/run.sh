@@ -80,3 +80,15 @@ expect_last_line out '1. Lifter 200000: 191 (snatch 84 place 1, clean and jerk 1
 expect_lost_results
 echo 'Ann: 80+ 80+ . | 100+ . .' > cards
 expect_lost_results
+
+# Many notes, on cards with a # in their names.
+seq 200000 | sed 's/.*/&. Lifter #&: 191 (snatch 84 place &, clean and jerk 107 place &)/' > tied
+seq 200000 | awk -v card="$card" '{ print "# [B]\nLifter #" $1 ": " card " # jury: 2|1" }' > cards
+check_cards 0
+cmp tied out
+
+# Lines with a great many #s.
+hashes=$(seq 200000 | sed 's/.*/#1/' | tr -d '\n')
+printf '%s\n' "$hashes" "[A] $hashes" "Ann: $card $hashes" "$hashes: $hashes" > cards
+check_cards 0
+printf '%s\n' '[A]' '1. Ann: 191 (snatch 84 place 1, clean and jerk 107 place 1)' | cmp - out
