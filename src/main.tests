@@ -379,3 +379,9 @@ test "a note tells neither two athletes nor two classes apart" with scenarios {
 test "a file with only notes prints nothing" with scenarios {
   expect_places("# Club open\n\t# Weigh-in: 08:00\n#", "")
 }
+
+test "the help shows notes" with scenarios {
+  with_sheet("", () => {
+    expect run_command("--help").stdout.contains(". . .  # withdrew")
+  })
+}
