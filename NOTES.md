@@ -14,7 +14,7 @@
 8. In my class, nobody is placed above me unless they lifted more, or lifted the same and win the tie. Each of the three placings runs 1, 2, 3 and so on, with no gap or repeat.
 9. With `--places`, every card is listed exactly once, under its own class, with the same total or rejection as without it.
 10. A card in another class never changes my places, unless it shares a name with one in mine.
-11. Adding a note after a card's last attempt, after a heading or on a line of its own changes nobody's total, rejection or place.
+11. Adding a note after a card's last attempt, after a heading or on a line of its own changes nobody's total, rejection or place. Open question 1 has the one clash with the rules above.
 
 ## Other rules
 - The step binds every declaration and change, so after a good 80 with a step of 1, declaring 80 and changing to 82 is rejected.

@@ -81,7 +81,9 @@ No place is shared. A tie goes to whoever got there first, by the first of these
 5. The earlier card, so type the cards in lot order.
 
 ## What's proved and what's tested
-Proved, for any file and any step, starting from the bytes that were typed:
+Proved, for any file and any step, starting from the bytes that were typed. Apart from the first two points, a line here means what's before its note:
+- A line is read just as far as its note, whatever bytes that holds. Adding a note to a heading, or to a card that has its colon and its `|`, leaves what's read of that line exactly as it was.
+- A line with only a note is read as a blank one, unless a digit comes straight after the `#`. So `#` and a space strike out any line.
 - Each line that isn't blank or a heading gets one result, in order, with its line number.
 - A card is read as it was typed: its name, apart from spacing, and every attempt, declaration, change and mark, in order, with every weight to the gram. A line that isn't in the notation, such as one with a fourth attempt, is rejected.
 - A card is rejected exactly when it has a typing mistake, another card's name, a third change on an attempt, a declaration or change below the previous attempt, or one that's less than a step above a previous attempt that was good.
@@ -97,13 +99,14 @@ Proved, for any file and any step, starting from the bytes that were typed:
 - Putting a class's cards in order for listing loses and repeats none. Those with a total come first, by place, and the others follow in file order.
 - The command checks all that it read, with the step that it was given. It prints each result once, in order, or with `--places` it prints the report on those results and that file's headings. Once its command line is accepted, it exits with 0 or 1 only after that, and the code says rightly whether a card was rejected. If it's told that the results couldn't be written, it exits with 3.
 
-The proofs take the notation from src/grammar.stet, the places of typing mistakes from src/mistakes.stet, and the rules for a tie from `wins_tie` in src/places.stet. They're about runs that finish, and don't rule out a crash or running out of memory. `stet prove --list-claims` lists them.
+The proofs take the notation from src/grammar.stet, including when a `#` is in a name, the places of typing mistakes from src/mistakes.stet, and the rules for a tie from `wins_tie` in src/places.stet. They're about runs that finish, and don't rule out a crash or running out of memory. `stet prove --list-claims` lists them.
 
 Only tested:
 - Which names are the same, for athletes and for classes.
+- That the printed totals, rejections and places of a whole sheet are the same with notes as without. The proofs about notes go line by line.
 - Turning a result into its printed line, including the digits of the total.
 - Putting the report for `--places` together from the classes and their places: its headings, each card's line, the empty lines and the line that says places are provisional.
 - The rest of each error's words, and printing the errors as FILE:LINE:COLUMN.
 - Reading the command line and the file, refusing them only when they're wrong, and the exit codes 2 and 141.
 
-The tests compare whole sheets and their places with separate models, and damaged cards with a second reader. They try names with every letter that has a case, and with every invisible character. They also run the built program on 200,000 cards, also placing them when all are tied or each has its own class, and with a full disk for exit code 3.
+The tests compare whole sheets and their places with separate models, with and without notes, and damaged cards with a second reader. They try names with every letter that has a case, and with every invisible character. They also run the built program on 200,000 cards, also placing them when all are tied, each has its own class or each has a note, and with a full disk for exit code 3.

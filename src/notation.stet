@@ -83,6 +83,8 @@ pub fn read_entry(line: [u8]) -> Entry {
 // Whether the text looks like a card's events, even with mistakes: it has a |, and an attempt or a
 // dot that can be read.
 pub fn has_attempts(typed: [u8]) -> Bool {
+  claim result == grammar.has_attempts(typed)
+
   text = typed.utf8_lossy()
   (snatch, some(rest)) = Span { text }.cut('|') else return false
   (snatch.words() + rest.words()).any(word => {

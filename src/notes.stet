@@ -1,9 +1,12 @@
 // Finds where a line's note starts. That's at its first #, apart from any that's in a name, as in
 // "Ann Lee #12".
+import ./grammar
 import ./notation
 
 // What's before the note, or the whole line if it has none.
 pub fn strip(line: [u8]) -> [u8] {
+  claim result == grammar.without_note(line)
+
   (before, some(after)) = line.cut('#') else return line
   is_number = after.first() is some(byte) and byte.is_digit()
 
@@ -25,6 +28,37 @@ pub fn strip(line: [u8]) -> [u8] {
 
 // The line as far as the first # that's after the first `name_end`.
 fn up_to_hash_after(line: [u8], name_end: u8) -> [u8] {
+  claim if name_end != '#' { result == grammar.with_whole_name(line, name_end) }
+
   end = line.find_or_end(name_end)
   line[..end + line[end..].find_or_end('#')]
+}
+
+// Nothing in a note after a card or a heading is read, and nothing before the note is lost.
+pub proof fn note_changes_nothing(line: [u8], note: [u8]) {
+  require line.size + note.size < Size.max_items()
+  require grammar.without_note(line) == line
+  require grammar.is_heading(line) or (line.has(':') and line.has('|'))
+
+  claim grammar.without_note(line + ['#'] + note) == line
+}
+
+// A line with only a note is read as a blank one.
+pub proof fn note_alone_is_blank(indent: [u8], note: [u8]) {
+  require indent.size + note.size < Size.max_items()
+  require grammar.is_blank(indent), note.size == 0 or not ('0' <= note[0] <= '9')
+
+  claim grammar.without_note(indent + ['#'] + note) == indent
+
+  if indent.find('#') is some(at) {
+    utf8_chars_cut(indent, at)
+    prove utf8_chars(indent[at..])[0] == '#'
+    prove utf8_chars(indent)[utf8_chars(indent[..at]).size] == '#'
+    prove if indent.utf8() is some(text) { text.char_list()[utf8_chars(indent[..at]).size] == '#' }
+    prove not grammar.is_empty_space('#')
+  }
+
+  prove not indent.has('#')
+  prove grammar.is_unseen(indent)
+  cut_join(indent, '#', note)
 }

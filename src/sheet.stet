@@ -17,8 +17,12 @@ type Row { line: Int, group: Int, entry: Entry }
 
 const byte_order_mark = "\u{feff}"
 
+// All that the claims below know of a file is its lines without their notes.
 spec fn lines_of(input: [u8]) -> List<List<u8>> {
-  (if input.starts_with([0xef, 0xbb, 0xbf]) { input[3..] } else { input }).line_list()
+  text = if input.starts_with([0xef, 0xbb, 0xbf]) { input[3..] } else { input }
+
+  // Taking each as a part of its line shows the prover that it's no longer than code allows.
+  text.line_list().map(line => line.first_items(grammar.without_note(line).size))
 }
 
 // The numbers of the lines that aren't blank or headings.
@@ -118,6 +122,8 @@ pub fn group_names(input: [u8]) -> List<Text> {
 
 // The file's lines, each without its note.
 fn read_lines(input: [u8]) -> List<[u8]> {
+  claim result == lines_of(input)
+
   (input.strip_prefix(byte_order_mark) else input).lines().map(line => notes.strip(line))
 }
 
