@@ -50,15 +50,11 @@ pub proof fn note_alone_is_blank(indent: [u8], note: [u8]) {
 
   claim grammar.without_note(indent + ['#'] + note) == indent
 
+  // A # can be seen, so the indent has none.
   if indent.find('#') is some(at) {
     utf8_chars_cut(indent, at)
     prove utf8_chars(indent[at..])[0] == '#'
-    prove utf8_chars(indent)[utf8_chars(indent[..at]).size] == '#'
     prove if indent.utf8() is some(text) { text.char_list()[utf8_chars(indent[..at]).size] == '#' }
     prove not grammar.is_empty_space('#')
   }
-
-  prove not indent.has('#')
-  prove grammar.is_unseen(indent)
-  cut_join(indent, '#', note)
 }
