@@ -81,31 +81,47 @@ No place is shared. A tie goes to whoever got there first, by the first of these
 5. The earlier card, so type the cards in lot order.
 
 ## What's proved and what's tested
-Proved, for any file and any step, starting from the bytes that were typed. Apart from the first two points, a line here means what's before its note:
-- A line is read just as far as its note, whatever bytes that holds. Adding a note to a heading, or to a card that has its colon and its `|`, leaves what's read of that line exactly as it was.
+These rules are proved for any file and any step, starting from the bytes that were typed.
+
+**Notes**
+- A line is read just as far as its note, whatever bytes that holds.
+- Adding a note to a heading, or to a card that has its colon and its `|`, doesn't change what's read of that line.
 - A line with only a note is read as a blank one, unless a digit comes straight after the `#`. So `#` and a space strike out any line.
+
+Every rule below is about what's left of a line once its note is cut off. It isn't proved that a card is never taken for a note, or a note for a card, and both can happen with no error. For example, `#12 Ann Lee: …` is skipped if its `|` is missing, and `[USA] #12 Ann Lee: …` is the heading `[USA]` with a note. REVIEWS.md has the known cases.
+
+**Cards**
 - Each line that isn't blank or a heading gets one result, in order, with its line number.
 - A card is read as it was typed: its name, apart from spacing, and every attempt, declaration, change and mark, in order, with every weight to the gram. A line that isn't in the notation, such as one with a fourth attempt, is rejected.
-- A card is rejected exactly when it has a typing mistake, another card's name, a third change on an attempt, a declaration or change below the previous attempt, or one that's less than a step above a previous attempt that was good.
-- A rejected card has an error for each typing mistake, each broken rule and a repeated name, at its own column, and a broken rule's says which rule it is. That leaves out what can't be read: an attempt with a typing mistake isn't checked against the rules, and attempts aren't looked at in a line with no colon or no `|`, or after a second `|`.
-- A card whose name isn't repeated has just those errors, once each, from left to right.
-- In an event that passes, no declaration or change is below any earlier attempt, or repeats a weight that was already lifted.
+- A card is rejected exactly when it has a typing mistake, has another card's name or breaks a rule. It breaks a rule with a third change on an attempt, or with a declaration or change that's below the previous attempt, or less than a step above it if that was good.
+- A rejected card has an error at the right column for each typing mistake, each broken rule and a repeated name. The error for a broken rule says which rule it is.
+- What can't be read isn't checked further. An attempt with a typing mistake isn't checked against the rules, and attempts aren't looked at in a line with no colon or no `|`, or after a second `|`.
+- A card whose name isn't repeated has no other errors, and has each one once, from left to right.
+- In an event that breaks no rule, no declaration or change is below any earlier attempt, or repeats a weight that was already lifted.
 - An accepted card's total is exactly its best good snatch plus its best good clean and jerk. It has no total exactly when an event has no good lift.
-- Nothing on another line changes your result, unless it has your name. Which names count as the same is only tested.
-- A line is taken for a heading exactly when it's a name in brackets, with nothing that can be seen around them. A line with a `|`, as every legal card has, never is.
-- Every card is in exactly one class, that of the last heading above it, with the same result as without `--places`. Headings are one class just when their names count as the same, and the first gives the class its name and its turn.
-- In each of a class's three placings, just the accepted cards with a total, or a good lift in that event, have a place. One is above another exactly when it lifted more, or the same and wins by the five rules for a tie. The places run 1, 2, 3 and so on, with no gap or repeat.
-- A class's places depend only on its own cards' results, groups and order. So a card in another class doesn't change them, unless it shares a name with one of those.
-- Putting a class's cards in order for listing loses and repeats none. Those with a total come first, by place, and the others follow in file order.
-- The command checks all that it read, with the step that it was given. It prints each result once, in order, or with `--places` it prints the report on those results and that file's headings. Once its command line is accepted, it exits with 0 or 1 only after that, and the code says rightly whether a card was rejected. If it's told that the results couldn't be written, it exits with 3.
+- Nothing on another line changes your total or gets you rejected, unless it's a card with your name.
 
-The proofs take the notation from src/grammar.stet, including when a `#` is in a name, the places of typing mistakes from src/mistakes.stet, and the rules for a tie from `wins_tie` in src/places.stet. They're about runs that finish, and don't rule out a crash or running out of memory. `stet prove --list-claims` lists them.
+**Classes and places**
+- A line is a heading exactly when it's a name in brackets, with no `|` and nothing that can be seen around the brackets.
+- Every card is in exactly one class, that of the last heading above it, with the same result as without `--places`.
+- Headings are one class exactly when their names are the same. The first of them names the class, and sets where it's listed.
+- In a class, just the accepted cards with a total are placed by total, and just those with a good lift in an event are placed in that event.
+- One card is above another exactly when it lifted more, or lifted the same and wins by the five rules for a tie. The places run 1, 2, 3 and so on, with no gap or repeat.
+- A card in another class doesn't change your places, unless it shares a name with one in your class.
+- Sorting a class for its list loses and repeats no card. Those with a total come first, by place, and the others follow in file order.
 
-Only tested:
+**The command**
+- It checks all that it read, with the step that it was given.
+- It prints each result once, in order. With `--places`, it prints the report on those same results.
+- Once its command line is accepted, it exits with 0 or 1 only after printing them, and the code says rightly whether a card was rejected. If it's told that they couldn't be written, it exits with 3.
+
+The proofs take the notation and the start of a note from src/grammar.stet, the columns of typing mistakes from src/mistakes.stet, and the rules for a tie from `wins_tie` in src/places.stet. They're about runs that finish, and don't rule out a crash or running out of memory. `stet prove --list-claims` lists them.
+
+**Only tested**
 - Which names are the same, for athletes and for classes.
-- That the printed totals, rejections and places of a whole sheet are the same with notes as without. The proofs about notes go line by line.
+- That a whole sheet prints the same totals, rejections and places with notes as without, apart from the cases in REVIEWS.md.
 - Turning a result into its printed line, including the digits of the total.
-- Putting the report for `--places` together from the classes and their places: its headings, each card's line, the empty lines and the line that says places are provisional.
+- Putting the report for `--places` together: its headings, each card's line with its three places, the empty lines and the line that says places are provisional.
 - The rest of each error's words, and printing the errors as FILE:LINE:COLUMN.
 - Reading the command line and the file, refusing them only when they're wrong, and the exit codes 2 and 141.
 
