@@ -385,3 +385,39 @@ test "the help shows notes" with scenarios {
     expect run_command("--help").stdout.contains(". . .  # withdrew")
   })
 }
+
+test "a mistyped card that starts with a lot number is rejected, and doesn't vanish"
+    with scenarios {
+  cards = """
+    #12 Ann Lee: 80+ 83+ 85+ 100+ 105+ 107+
+    #13 Bo Kim: 70+ . . | 90+ . .
+    #14 Cy Diaz 80+ 83+ 85+ | 100+ 105+ 107+
+    #15 Di Ross: 80 83 85 | 100 105 107
+
+    """
+  lines = """
+    1. #13 Bo Kim: 160 (snatch 70 place 1, clean and jerk 90 place 1)
+    - #12 Ann Lee: rejected
+    - (line 3): rejected
+    - #15 Di Ross: rejected
+    Places are provisional until the rejected cards are mended.
+    """
+  expect_places(cards, lines, error: "cards:1:40:")
+}
+
+test "a mistyped card with a number after its name has that name, and its own error"
+    with scenarios {
+  cards = """
+    Ann Lee #12: 80+ 83+ 85+ 100+ 105+ 107+
+    Ann Lee #12: 80+ . . | 100+ . .
+    Ann Lee #13: 70+ . . | 90+ . .
+
+    """
+  lines = """
+    1. Ann Lee #13: 160 (snatch 70 place 1, clean and jerk 90 place 1)
+    - Ann Lee #12: rejected
+    - Ann Lee #12: rejected
+    Places are provisional until the rejected cards are mended.
+    """
+  expect_places(cards, lines, error: "cards:1:40: expected a |")
+}
