@@ -58,3 +58,12 @@ pub proof fn note_alone_is_blank(indent: [u8], note: [u8]) {
     prove not grammar.is_empty_space('#')
   }
 }
+
+// A number such as #12 before the | costs a line nothing, whatever slips it has: just as much is
+// read as with a letter in place of the #.
+pub proof fn number_loses_nothing(before: [u8], after: [u8]) {
+  require not before.has('|'), after.size > 0 and '0' <= after[0] <= '9'
+
+  claim grammar.without_note(before + ['#'] + after).size
+    == grammar.without_note(before + ['N'] + after).size
+}

@@ -1,7 +1,16 @@
+import ./helpers { Slip, mistyped }
 import ./sheet
+import ./standings
 
 fn printed(input: [u8]) -> List<Text> {
   sheet.check(input, 1).flat_map(outcome => [outcome.summary()] + outcome.errors("meet"))
+}
+
+// The errors, and then what --places prints.
+fn placed(input: [u8]) -> List<Text> {
+  outcomes = sheet.check(input, 1)
+  outcomes.flat_map(outcome => outcome.errors("meet"))
+    + [standings.report(outcomes, sheet.group_names(input))]
 }
 
 test "a note may hold anything, after a card, a heading or nothing" {
@@ -65,4 +74,16 @@ test "a note can't supply a missing bracket" {
   expect strip(each("[A # group B]", "[A # see [form 4]", "[A #2")) == "[A ".bytes
   expect strip("[A] Ann: 80+ #1 [x]") == "[A] Ann: 80+ ".bytes
   expect strip("[Ann: 80+ . . | . . . #1]") == "[Ann: 80+ . . | . . . ".bytes
+}
+
+test "a card with a number in its name fares as any other does, whatever slips it has" (
+  slips: List<Slip>,
+) {
+  for (before, after) in [("", " Ann Lee"), ("Ann Lee ", ""), ("[USA] ", " Ann"), ("Ann #1", "")] {
+    card = "{after}: 80+ 83>84- . | 100+ 105+ 107-"
+    typed = "{before}Q12{mistyped(card, slips)}"
+    lettered = "[A]\n{typed}\nBo: 70+ . . | 90+ . .\n{before}Q12{card}\n"
+    expect placed(lettered.replace("Q", "#"))
+      == placed(lettered).map(text => text.replace("Q", "#"))
+  }
 }
