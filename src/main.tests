@@ -421,3 +421,37 @@ test "a mistyped card with a number after its name has that name, and its own er
     """
   expect_places(cards, lines, error: "cards:1:40: expected a |")
 }
+
+test "a note doesn't get a mistyped card accepted" with scenarios {
+  cards = """
+    Ann Lee 80+ 83+ 85+ 100+ 105+ 107+ # first entry: 80+ . . | 100+ . .
+    Bo Kim: 70+ . . | 90+ . .
+    Cy Diaz # withdrew, entry was: 80+ . . | 100+ . .
+
+    """
+  lines = """
+    1. Bo Kim: 160 (snatch 70 place 1, clean and jerk 90 place 1)
+    - (line 1): rejected
+    - (line 3): rejected
+    Places are provisional until the rejected cards are mended.
+    """
+  expect_places(cards, lines, error: "cards:3:1:")
+}
+
+test "a note doesn't get a mistyped heading accepted" with scenarios {
+  cards = """
+    [Session #2]
+    Ann Lee: 80+ . . | 100+ . .
+    [Session #2  # late start, see [form 4]
+    Bo Kim: 70+ . . | 90+ . .
+
+    """
+  lines = """
+    [Session #2]
+    1. Ann Lee: 180 (snatch 80 place 1, clean and jerk 100 place 1)
+    2. Bo Kim: 160 (snatch 70 place 2, clean and jerk 90 place 2)
+    - (line 3): rejected
+    Places are provisional until the rejected cards are mended.
+    """
+  expect_places(cards, lines, error: "cards:3:1:")
+}
