@@ -67,3 +67,10 @@ pub proof fn number_loses_nothing(before: [u8], after: [u8]) {
   claim grammar.without_note(before + ['#'] + after).size
     == grammar.without_note(before + ['N'] + after).size
 }
+
+// A # and a space, and then anything, change nothing that's read of a line, however it's mistyped.
+pub proof fn spaced_note_changes_nothing(line: [u8], words: [u8]) {
+  require line.size + words.size + 1 < Size.max_items()
+
+  claim grammar.without_note(line + ['#', ' '] + words) == grammar.without_note(line)
+}

@@ -87,3 +87,15 @@ test "a card with a number in its name fares as any other does, whatever slips i
       == placed(lettered).map(text => text.replace("Q", "#"))
   }
 }
+
+test "# and a space change no error or place, whatever slips the line has" (slips: List<Slip>) {
+  for line in ["Ann: 80+ . . | 100+ . .", "#12 Ann: 80+ . . | 100+ . .", "[B]", "[B #2]", ""] {
+    above = "[A]\nBo: 70+ . . | 90+ . .\n{mistyped(line, slips)}"
+    below = "\nCy: 75+ . . | 95+ . .\n"
+
+    // Between them, these have whatever the line may lack.
+    for words in ["", "was: 80+ . . | 100+ . .", "| 100+ . .", "100+", "see [form 4]", "#2]"] {
+      expect placed("{above}# {words}{below}") == placed("{above}{below}")
+    }
+  }
+}
