@@ -1,7 +1,8 @@
 # Notes
 
 ## Open questions
-1. May a name still have a `#`? The ticket for notes says that a `#` starts a note, but README.md has told scorekeepers to write `Ann Lee #12`, and the ticket doesn't mention that. Cutting there would reject a legal card (rule 3), drop `#12 Ann Lee: …` without a word (rules 4 and 9), and put the cards under `[Session #2]` in the class above (rules 9 and 10). So for now those names are kept, as "Other rules" says. The price is that a note on its own line that starts with `#` and a digit, and reads as a card, is a card. `#` and a space at the start of a line is always a note.
+1. May a name have a `|` and then a number, as in `Cy Diaz | 87+ #14`? Rule 12 would have that card checked like any other, but by the owner's rule a `#` after a `|` starts a note. For now the card is cut there, and rejected as `(line N)`, so it doesn't vanish. `#14 Cy Diaz | 87+` works.
+2. Should a line be reported if the rule for `#` leaves a heading or a card that nobody meant? `[USA] #A12 Ann Lee: …` is the heading `[USA]` with a note, and `[Women 59 kg] #2 see [form 4]` is a class of its own. Both follow from the owner's rule, and give no error, but neither is among the limits that the owner accepted.
 
 ## Rules that must always hold
 1. A card with a third change on one attempt is rejected.
@@ -14,16 +15,14 @@
 8. In my class, nobody is placed above me unless they lifted more, or lifted the same and win the tie. Each of the three placings runs 1, 2, 3 and so on, with no gap or repeat.
 9. With `--places`, every card is listed exactly once, under its own class, with the same total or rejection as without it.
 10. A card in another class never changes my places, unless it shares a name with one in mine.
-11. Adding a note after a card's last attempt, after a heading or on a line of its own changes nobody's total, rejection or place. Open question 1 has the one clash with the rules above.
+11. Adding `#`, a space and any words to the end of any line, mistyped or not, changes nobody's total, rejection or place. Nor does any other note.
+12. A card with a number such as `#12` in its name is checked and listed like any other, whatever slips it has.
 
 ## Other rules
 - The step binds every declaration and change, so after a good 80 with a step of 1, declaring 80 and changing to 82 is rejected.
 - A change may go down, as far as the previous attempt allows.
 - An athlete may take fewer than three attempts, but the card has to say so.
 - Cards with the same name are all rejected, even in different classes.
-- A `#` that isn't in a name starts a note, which runs to the end of its line, may hold any bytes, and is never checked or printed. The line is read as if it ended just before the note, so an error at the end of the line points at the `#`, and a line with only a note is blank.
-- A `#` is in an athlete's name if it's before the line's first colon, and there are attempts after that colon and none before it. Attempts here are a `|` with at least one readable attempt or `.` on either side, not counting any after a later `#`. But a `#` straight after a heading always starts a note, and so does one at the start of a line, unless a digit comes next.
-- A `#` is in a class's name if a digit comes next, no `]` comes before it, and the line is then a heading. So `[Session #2]` is a heading, and `[Women 59 kg # group B]` is a mistyped one.
 - A weight or a step is above 0, with at most 15 digits before the point and 3 after, apart from needless zeros. It's never rounded, and has no sign, exponent or comma.
 - A weight needn't be a multiple of the step.
 - The weight of an attempt is its last change, or its declaration if it has none.

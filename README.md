@@ -39,17 +39,17 @@ An athlete has one card in the whole file. If two share a name, add something to
 A line such as `[Women 59 kg]` is a heading, which names the weight class of the cards below it. Its name can't be empty or contain a `|`.
 
 ## Notes
-A `#` starts a note, which runs to the end of its line. It can follow a card or a heading, with or without a space, or have a line to itself:
+**A `#` starts a note, unless it has a digit (0 to 9) straight after it and no `|` anywhere before it on the line.** The note runs from the first `#` that starts one to the end of the line. Any other `#` is an ordinary character.
+
+A note can follow a card or a heading, with or without a space, or have a line to itself:
 
     # Referees: Ng, Ruiz and Roy
     [Women 59 kg]  # group B
     Ann Lee: 80+ 83- 83+ | 100+ 105+ .  # the jury allowed the 105
 
-A note may hold anything, and is never checked or printed. The line is read as if it ended just before the note, so an error at the end of the line points at the `#`. A line with only a note is skipped, and still counts in line numbers. To strike out a line, type `#` and a space in front of it.
+A note may hold any bytes, and is never checked or printed. The line is read as if it ended just before the note, so an error at the end of the line points at the `#`. A line with only a note is skipped, and still counts in line numbers. To strike out a line, type `#` and a space in front of it.
 
-A `#` in a name starts no note:
-- `Ann Lee #12: 80+ . . | 100+ . .` is Ann Lee #12's card, because attempts and a `|` follow the colon. A name may also start with `#` and a digit, as in `#12 Ann Lee`, so don't leave out the space when you strike out a line.
-- `[Session #2]` is a heading. In a class's name, a digit has to follow the `#`.
+So `Ann Lee #12`, `#12 Ann Lee` and `[USA] #12 Ann Lee` are names, `[Session #2]` is a heading, and `#2 jury` after a card's last attempt is a note.
 
 ## Places
 With `--places`, each class is placed three times, heaviest first: by total, by best snatch and by best clean and jerk. With this in `cards`:

@@ -125,33 +125,19 @@ pub spec fn heading_of(line: [u8]) -> List<u8>? {
 
 pub spec fn is_heading(line: [u8]) -> Bool { heading_of(line) is not none }
 
-// Whether the bytes have a |, and an attempt or a dot on either side of it.
-pub spec fn has_attempts(typed: [u8]) -> Bool {
-  (snatch, some(rest)) =
-    Piece { text: typed.utf8_lossy().bytes, column: 1 }.cut('|') else return false
-  any word in snatch.words() + rest.words() { word.text == ['.'] or is_attempt(word) }
+// A # starts a note, unless it has a digit straight after it and no | anywhere before it.
+pub spec fn can_start_note(line: [u8], at: Int) -> Bool {
+  has_digit = line.get(at + 1) is some(next) and '0' <= next <= '9'
+  line.get(at) == '#' and not (has_digit and not line[..at].has('|'))
 }
 
-// The line as far as the first # after a name that ends with `name_end`.
-pub spec fn with_whole_name(line: [u8], name_end: u8) -> List<u8> {
-  (name, some(rest)) = line.cut(name_end) else return line
-  line[..name.size + 1 + rest.cut('#').0.size]
-}
-
-// What's read of a line. A note starts at the first #, unless that's in a name (see NOTES.md).
+// What's read of a line. Its note runs from the first # that starts one.
 pub spec fn without_note(line: [u8]) -> List<u8> {
-  (before, some(after)) = line.cut('#') else return line
-  is_number = after.size > 0 and '0' <= after[0] <= '9'
-  as_heading = with_whole_name(line, ']')
-  if is_number and not before.has(']') and is_heading(as_heading) { return as_heading }
+  claim result.size <= line.size and result == line[..result.size]
+  claim every at in 0..result.size { not can_start_note(line, at) }
+  claim result.size == line.size or can_start_note(line, result.size)
 
-  is_in_name = line.cut(':') is (name, some(rest))
-    and not before.has(':')
-    and not is_heading(before)
-    and (is_number or not is_unseen(before))
-    and not has_attempts(name)
-    and has_attempts(rest.cut('#').0)
-  if is_in_name { with_whole_name(line, ':') } else { before }
+  line[..range_list(0, line.size).find_where(at => can_start_note(line, at)) else line.size]
 }
 
 // What follows the line's first colon.

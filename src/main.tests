@@ -455,3 +455,47 @@ test "a note doesn't get a mistyped heading accepted" with scenarios {
     """
   expect_places(cards, lines, error: "cards:3:1:")
 }
+
+test "a number may be anywhere in a name, and starts a note only after a |" with scenarios {
+  cards = """
+    [W [Youth] #1] # group B
+    [USA] #12 Ann Lee: 80+ . . | 100+ . . #2 jury
+    #A12 Di Ross: 90+ . . | 110+ . .
+    Bo Kim: 70+ . . | 90+ . .
+    [W [Youth] #2]
+    #14 Cy Diaz | 87+: 85+ . . | 105+ . .
+
+    """
+  lines = """
+    [W [Youth] #1]
+    1. [USA] #12 Ann Lee: 180 (snatch 80 place 1, clean and jerk 100 place 1)
+    2. Bo Kim: 160 (snatch 70 place 2, clean and jerk 90 place 2)
+
+    [W [Youth] #2]
+    1. #14 Cy Diaz | 87+: 190 (snatch 85 place 1, clean and jerk 105 place 1)
+    """
+  expect_places(cards, lines)
+}
+
+test "a number with no | before it is no note, and a letter after a # is one" with scenarios {
+  cards = """
+    #2 platform
+    [Women 59 kg] #2 platform
+    # 2 platform
+    Ann Lee #B: 80+ . . | 100+ . .
+    #1 Bo Kim: 70+ . . | 90+ . .
+
+    """
+  results = """
+    (line 1): rejected
+    (line 2): rejected
+    (line 4): rejected
+    #1 Bo Kim: 160 (snatch 70, clean and jerk 90)
+
+    """
+  with_sheet(cards, () => {
+    result = run_command("--step 1 meet")
+    expect result.stdout == results
+    expect result.exit_code == 1 and result.stderr.contains("meet:4:1:")
+  })
+}

@@ -80,19 +80,6 @@ pub fn read_entry(line: [u8]) -> Entry {
   Entry { name, card, problems }
 }
 
-// Whether the text looks like a card's events, even with mistakes: it has a |, and an attempt or a
-// dot that can be read.
-pub fn has_attempts(typed: [u8]) -> Bool {
-  claim result == grammar.has_attempts(typed)
-
-  text = typed.utf8_lossy()
-  (snatch, some(rest)) = Span { text }.cut('|') else return false
-  (snatch.words() + rest.words()).any(word => {
-    var ignored = List<Problem>()
-    word.text == not_taken or read_attempt(word, :snatch, 1, edit ignored) is not none
-  })
-}
-
 // How an attempt is named in a message, as in "snatch 2".
 pub fn attempt_title(event: Event, number: Int) -> Text { "{event.title} {number}" }
 
@@ -102,7 +89,7 @@ pub fn is_invisible(char: Char) -> Bool {
 }
 
 // Whether nothing in the text can be seen.
-pub fn is_unseen(text: Str) -> Bool {
+fn is_unseen(text: Str) -> Bool {
   text.chars.all(char => char.is_space() or is_invisible(char))
 }
 

@@ -1,51 +1,41 @@
-// Finds where a line's note starts. That's at its first #, apart from any that's in a name, as in
-// "Ann Lee #12".
+// Finds where a line's note starts. That never depends on what the rest of the line looks like,
+// since it may be mistyped.
 import ./grammar
-import ./notation
 
 // What's before the note, or the whole line if it has none.
 pub fn strip(line: [u8]) -> [u8] {
   claim result == grammar.without_note(line)
 
-  (before, some(after)) = line.cut('#') else return line
-  is_number = after.first() is some(byte) and byte.is_digit()
+  bar = line.find_or_end('|')
+  for at, byte in line {
+    invariant every done in 0..at { not grammar.can_start_note(line, done) }
 
-  // A class's name may have a number, as in [Session #2].
-  if is_number and not before.has(']') {
-    heading = up_to_hash_after(line, ']')
-    if notation.read_heading(heading) is not none { return heading }
+    if byte != '#' { continue }
+    is_number = line.get(at + 1) is some(next) and next.is_digit()
+    if not is_number or at > bar { return line[..at] }
   }
 
-  if before.has(':') or notation.read_heading(before) is not none { return before }
-
-  // A lot number may start an athlete's name. Any other # at the start strikes the line out.
-  if not is_number and before.utf8() is some(text) and notation.is_unseen(text) { return before }
-
-  card = up_to_hash_after(line, ':')
-  (name, some(events)) = card.cut(':') else return before
-  if notation.has_attempts(events) and not notation.has_attempts(name) { card } else { before }
+  line
 }
 
-// The line as far as the first # that's after the first `name_end`.
-fn up_to_hash_after(line: [u8], name_end: u8) -> [u8] {
-  claim if name_end != '#' { result == grammar.with_whole_name(line, name_end) }
-
-  end = line.find_or_end(name_end)
-  line[..end + line[end..].find_or_end('#')]
-}
-
-// Nothing in a note after a card or a heading is read, and nothing before the note is lost.
+// Nothing in a note is read, and nothing before it is lost. Only after a | may it start with a
+// digit.
 pub proof fn note_changes_nothing(line: [u8], note: [u8]) {
-  require line.size + note.size < Size.max_items()
-  require grammar.without_note(line) == line
-  require grammar.is_heading(line) or (line.has(':') and line.has('|'))
+  require line.has('|') or note.size == 0 or not ('0' <= note[0] <= '9')
 
-  claim grammar.without_note(line + ['#'] + note) == line
+  claim grammar.without_note(line + ['#'] + note) == grammar.without_note(line)
+
+  noted = line + ['#'] + note
+  prove every at in 0..line.size {
+    grammar.can_start_note(noted, at) == grammar.can_start_note(line, at)
+  }
+
+  prove grammar.can_start_note(noted, line.size)
 }
 
 // A line with only a note is read as a blank one.
 pub proof fn note_alone_is_blank(indent: [u8], note: [u8]) {
-  require indent.size + note.size < Size.max_items()
+  require indent.size <= Size.max_items()
   require grammar.is_blank(indent), note.size == 0 or not ('0' <= note[0] <= '9')
 
   claim grammar.without_note(indent + ['#'] + note) == indent
@@ -57,6 +47,8 @@ pub proof fn note_alone_is_blank(indent: [u8], note: [u8]) {
     prove if indent.utf8() is some(text) { text.char_list()[utf8_chars(indent[..at]).size] == '#' }
     prove not grammar.is_empty_space('#')
   }
+
+  note_changes_nothing(indent, note)
 }
 
 // A number such as #12 before the | costs a line nothing, whatever slips it has: just as much is
@@ -70,7 +62,7 @@ pub proof fn number_loses_nothing(before: [u8], after: [u8]) {
 
 // A # and a space, and then anything, change nothing that's read of a line, however it's mistyped.
 pub proof fn spaced_note_changes_nothing(line: [u8], words: [u8]) {
-  require line.size + words.size + 1 < Size.max_items()
-
   claim grammar.without_note(line + ['#', ' '] + words) == grammar.without_note(line)
+
+  note_changes_nothing(line, [' '] + words)
 }

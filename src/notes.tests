@@ -27,8 +27,8 @@ test "an error at the end of the line points at the #" {
     == ["Zoë: rejected", "meet:1:20: clean and jerk 3: expected + for a good lift or - for a miss"]
 }
 
-test "a # in a legal card's name starts no note" {
-  name = each("Ann Lee #12", "Ann#12", "#12 Ann Lee", "Ann # B", "Ann | C# #2", "[A] Ann #1")
+test "a number in a legal card's name starts no note" {
+  name = each("Ann Lee #12", "Ann#12", "#12 Ann Lee", "Ann #0 #9", "#2 Ann | 87+", "[A] #1 Ann")
   note = each("", "#", " # Bo: 1+ . . | 1+ . .")
   expect printed("{name}: 80+ . . | 100+ . .{note}")
     == ["{name}: 180 (snatch 80, clean and jerk 100)"]
@@ -45,10 +45,16 @@ test "# and a space strike out any line" {
   expect strip("# {line}").is_empty()
 }
 
-test "a note may start with a number, if it doesn't read as a card" {
-  note = each("#1", "#1 platform: Ng | Ruiz", "#2 jury: 2|1", "#3 Ann: 105+ allowed")
-  expect printed(note).is_empty()
-  expect strip("[A] #1: 80+ . . | . . .") == "[A] ".bytes
+test "any other # in a name starts a note" {
+  name = each("Ann # B", "Ann #B", "Ann #/", "Ann #", "Ann ##2", "Ann #\u{662}", "Ann | 87+ #2")
+  expect printed("{name}: 80+ . . | 100+ . .")
+    == ["(line 1): rejected", "meet:1:1: a card starts with the athlete's name and a colon"]
+}
+
+test "a note may start with a number only after a |" {
+  line = each("#1", "#1 platform: Ng | Ruiz", "#2 jury: 2|1", "#3 Ann: 105+ allowed", "[A] #1")
+  expect strip(line) == line.bytes and sheet.check(line, 1)[0].verdict is :rejected(_)
+  expect strip("{line}|#2 jury") == "{line}|".bytes
 }
 
 test "a note can't supply a missing colon, and isn't printed" {
@@ -65,14 +71,15 @@ test "a note can't supply a missing colon, and isn't printed" {
 }
 
 test "a number in a class's name starts no note" {
-  name = each("Session #2", "#2", "Day 1: Session #2 #B")
-  note = each("", "# [x]", " #3]", " # Bo: 1+ . . | 1+ . .")
+  name = each("Session #2", "#2", "Day 1: Session #2 #3", "W [Youth] #1")
+  note = each("", "# [x]", " # 3]", " # Bo: 1+ . . | 1+ . .")
   expect sheet.group_names("[{name}]{note}") == ["", name]
 }
 
 test "a note can't supply a missing bracket" {
-  expect strip(each("[A # group B]", "[A # see [form 4]", "[A #2")) == "[A ".bytes
-  expect strip("[A] Ann: 80+ #1 [x]") == "[A] Ann: 80+ ".bytes
+  expect strip(each("[A # group B]", "[A # see [form 4]")) == "[A ".bytes
+  expect strip(each("[A #2 # group B]", "[A #2 #B]")) == "[A #2 ".bytes
+  expect strip("[A] Ann: 80+ # 1 [x]") == "[A] Ann: 80+ ".bytes
   expect strip("[Ann: 80+ . . | . . . #1]") == "[Ann: 80+ . . | . . . ".bytes
 }
 

@@ -64,8 +64,22 @@ fn Reader.event(edit self) -> Int? {
   best
 }
 
+// What's before the line's note.
+fn before_note(line: [u8]) -> [u8] {
+  var reader = Reader { rest: line }, is_past_bar = false
+  while reader.rest.first() is some(byte) {
+    start = line.size - reader.rest.size
+    reader.rest = reader.rest[1..]
+    if byte == '|' { is_past_bar = true }
+    if byte == '#' and (is_past_bar or reader.digit() is none) { return line[..start] }
+  }
+
+  line
+}
+
 // The best lift of each event, or none if the card has to be rejected.
-fn best_lifts(line: [u8]) -> (Int, Int)? {
+fn best_lifts(typed: [u8]) -> (Int, Int)? {
+  line = before_note(typed)
   colon = try line.find(':')
   if (try line[..colon].utf8()).is_blank() { return none }
 
@@ -73,7 +87,7 @@ fn best_lifts(line: [u8]) -> (Int, Int)? {
   snatch = try reader.event()
   _ = try reader.accept("|")
   clean_and_jerk = try reader.event()
-  if reader.rest.is_empty() or reader.rest[0] == '#' { (snatch, clean_and_jerk) } else { none }
+  if reader.rest.is_empty() { (snatch, clean_and_jerk) } else { none }
 }
 
 // Expects the line to be accepted exactly when it should be, and then with the right lifts.

@@ -135,9 +135,11 @@ fn with_notes(input: Str, notes: [List<u8>?]) -> List<u8> {
   var noted = List<u8>()
   for at, line in input.lines() {
     noted.extend(line)
-    if notes.get(at) is some(some(note)) {
-      noted.extend(if line.is_empty() { "# " } else { "#" })
-      noted.extend(note.filter(byte => byte != '\n'))
+    if notes.get(at) is some(some(drawn)) {
+      note = drawn.filter(byte => byte != '\n')
+      is_number = note.first() is some(byte) and byte.is_digit()
+      noted.extend(if is_number and not line.has('|') { "# " } else { "#" })
+      noted.extend(note)
     }
 
     noted.push('\n')

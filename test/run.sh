@@ -89,6 +89,10 @@ cmp tied out
 
 # Lines with a great many #s.
 hashes=$(seq 200000 | sed 's/.*/#1/' | tr -d '\n')
-printf '%s\n' "$hashes" "[A] $hashes" "Ann: $card $hashes" "$hashes: $hashes" > cards
+printf '%s\n' "# $hashes" "[$hashes] # $hashes" "$hashes: $card $hashes" > cards
 check_cards 0
-printf '%s\n' '[A]' '1. Ann: 191 (snatch 84 place 1, clean and jerk 107 place 1)' | cmp - out
+printf '%s\n' "[$hashes]" "1. $hashes: 191 (snatch 84 place 1, clean and jerk 107 place 1)" > placed
+cmp placed out
+printf '%s\n' "$hashes" "[A] $hashes" "$hashes: $hashes" > cards
+check_cards 1
+[ "$(grep -c ': rejected$' out)" -eq 3 ]
