@@ -499,3 +499,29 @@ test "a number with no | before it is no note, and a letter after a # is one" wi
     expect result.exit_code == 1 and result.stderr.contains("meet:4:1:")
   })
 }
+
+test "a note ends at a CR, and doesn't hide the rest of the file" with scenarios {
+  cards = "# Club open\r[Women 59 kg]\rAnn: 80+ . . | 100+ . . # jury\rBo Kim: 70+ . . | 90+ . .\r"
+  lines = """
+    [Women 59 kg]
+    1. Ann: 180 (snatch 80 place 1, clean and jerk 100 place 1)
+    2. Bo Kim: 160 (snatch 70 place 2, clean and jerk 90 place 2)
+    """
+  expect_places(cards, lines)
+}
+
+test "a file may mix LF, CR LF and CR, and each counts as one line" with scenarios {
+  cards = "# Day 1\r\nAnn: 80+ . . | 100+ . .\r\r\nBo Kim: 70+ . . | 90+ . .\n\r"
+    + "Cy Diaz: 70+ 70+ 72- | 90+ 93+ 95-\r"
+  results = """
+    Ann: 180 (snatch 80, clean and jerk 100)
+    Bo Kim: 160 (snatch 70, clean and jerk 90)
+    Cy Diaz: rejected
+
+    """
+  with_sheet(cards, () => {
+    result = run_command("--step 1 meet")
+    expect result.stdout == results
+    expect result.exit_code == 1 and result.stderr.starts_with("meet:6:14:")
+  })
+}
