@@ -1,4 +1,6 @@
 import ./card { Attempt, Call, Mark }
+import ./sheet
+import ./standings
 import ./weight { Weight }
 
 pub fn good(weights: [Weight]) -> Attempt { attempt(weights, :good) }
@@ -42,4 +44,11 @@ pub fn mistyped(line: Str, slips: [Slip]) -> Text {
   }
 
   typed
+}
+
+// The errors, and then what --places prints.
+pub fn placed(input: [u8]) -> List<Text> {
+  outcomes = sheet.check(input, 1)
+  outcomes.flat_map(outcome => outcome.errors("meet"))
+    + [standings.report(outcomes, sheet.group_names(input))]
 }

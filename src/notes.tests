@@ -1,16 +1,8 @@
-import ./helpers { Slip, mistyped }
+import ./helpers { Slip, mistyped, placed }
 import ./sheet
-import ./standings
 
 fn printed(input: [u8]) -> List<Text> {
   sheet.check(input, 1).flat_map(outcome => [outcome.summary()] + outcome.errors("meet"))
-}
-
-// The errors, and then what --places prints.
-fn placed(input: [u8]) -> List<Text> {
-  outcomes = sheet.check(input, 1)
-  outcomes.flat_map(outcome => outcome.errors("meet"))
-    + [standings.report(outcomes, sheet.group_names(input))]
 }
 
 test "a note may hold anything, after a card, a heading or nothing" {

@@ -25,6 +25,26 @@ spec fn lines_of(input: [u8]) -> List<List<u8>> {
   text.line_list().map(line => line.first_items(grammar.without_note(line).size))
 }
 
+// The file that has these lines, each with this ending.
+spec fn file_of(lines: [List<u8>], ending: [u8]) -> List<u8> {
+  decreases lines.size
+
+  first = lines.first() else return []
+  first + ending + file_of(lines[1..], ending)
+}
+
+// Every line that was typed is read, under its own number, whichever ending the lines have.
+pub proof fn endings_change_nothing(lines: [List<u8>], ending: [u8]) {
+  require ending == ['\n'] or ending == ['\r', '\n'] or ending == ['\r']
+  require every line in lines { not line.has('\n') and not line.has('\r') }
+
+  claim lines_of([0xef, 0xbb, 0xbf] + file_of(lines, ending))
+    == lines.map(line => grammar.without_note(line))
+  claim if not file_of(lines, ending).starts_with([0xef, 0xbb, 0xbf]) {
+    lines_of(file_of(lines, ending)) == lines.map(line => grammar.without_note(line))
+  }
+}
+
 // The numbers of the lines that aren't blank or headings.
 spec fn card_lines(lines: [List<u8>]) -> List<Int> {
   last = lines.last() else return []
