@@ -17,6 +17,7 @@
 10. A card in another class never changes my places, unless it shares a name with one in mine.
 11. Adding `#`, a space and any words to the end of any line, mistyped or not, changes nobody's total, rejection or place. Nor does any other note.
 12. A card with a number such as `#12` in its name is checked and listed like any other, whatever slips it has.
+13. A sheet gets the same results and errors whether its lines end in LF, CR LF or CR.
 
 ## Other rules
 - The step binds every declaration and change, so after a good 80 with a step of 1, declaring 80 and changing to 82 is rejected.
@@ -32,7 +33,7 @@
 - Names are the same if they differ only in case, the amount of spacing, invisible characters (which include control characters) or how an accent is encoded. The Turkish İ and ı count as i, so "Sıla" and "Sila" are the same. Accents and punctuation count, so "O'Neil" and "O’Neil" differ, as do "Δήμας" and "ΔΗΜΑΣ". A name can't contain a colon, and one that's only spaces and invisible characters is missing.
 - A line is blank if it has only spaces and invisible characters. One with a control character other than a space isn't, since it may be a card that was wiped out.
 - Without `--places`, results are in the order of the file. A card whose name is missing or isn't UTF-8 is listed as `(line N)`, and isn't compared with the others. An empty file is accepted.
-- The file is UTF-8, with LF or CR LF line endings and an optional byte-order mark. Columns count characters from 1, and a tab is one.
+- The file is UTF-8, with an optional byte-order mark. Columns count characters from 1, and a tab is one.
 - Control characters from a card are printed as U+FFFD.
 - A line is a heading if, apart from spaces and invisible characters at its ends, it starts with `[` and ends with `]`, and between them is a name that can be seen, is UTF-8 and has no `|`. Any other line that isn't blank is a card.
 - A heading starts a group, which runs to the next heading. Headings with the same name, compared as athletes' names are, are groups of one class. Cards before the first heading are a class with no heading.

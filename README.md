@@ -25,7 +25,7 @@ and the results on standard output:
 The exit code is 0 if every card was accepted, even with no total, and 1 if any was rejected. It's 2 for a wrong command line or a file that can't be read, and 3 if the results couldn't be written. If they go to a pipe whose reader has stopped, as with `| head`, it's 141.
 
 ## The notation
-A card is one line: a name, a colon, three snatches, a `|` and three clean and jerks. Spaces or tabs go between attempts, and never inside one. Blank lines are skipped.
+A card is one line: a name, a colon, three snatches, a `|` and three clean and jerks. Spaces or tabs go between attempts, and never inside one. Blank lines are skipped. A line ends with LF, CR LF or a CR alone, and a file may mix them.
 
 | Type | For |
 |-|-|

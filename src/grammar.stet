@@ -125,6 +125,19 @@ pub spec fn heading_of(line: [u8]) -> List<u8>? {
 
 pub spec fn is_heading(line: [u8]) -> Bool { heading_of(line) is not none }
 
+const line_ends = ascii_set("\r\n")
+
+// A line ends with LF, CR LF or CR, and the last needs no ending.
+pub spec fn lines_in(text: [u8]) -> List<List<u8>> {
+  decreases text.size
+
+  if text.size == 0 { return [] }
+  end = text.find_in_or_end(line_ends)
+  if end == text.size { return [text] }
+  is_cr_lf = text[end] == '\r' and text.get(end + 1) == '\n'
+  [text[..end]] + lines_in(text[end + if is_cr_lf { 2 } else { 1 }..])
+}
+
 // A # starts a note, unless it has a digit straight after it and no | anywhere before it.
 pub spec fn can_start_note(line: [u8], at: Int) -> Bool {
   has_digit = line.get(at + 1) is some(next) and '0' <= next <= '9'

@@ -66,7 +66,7 @@ test "an invisible character changes no name, wherever it's put" {
 
 test "no character that can't be seen makes a name, or tells two apart" {
   unseen = chars_where(char => {
-    char != '\n'
+    char is not '\n' | '\r'
       and (char.is_space()
         or unicode.is_default_ignorable(char)
         or unicode.category(char) == :control)
@@ -139,7 +139,7 @@ test "a damaged card is scored for what it says, or has errors in its line" (
   outcomes = check(input, 1)
   expect outcomes.is_empty() == (input[0] == '#')
   for outcome in outcomes {
-    line = input.lines()[outcome.line - 1]
+    line = input.split_in(ascii_set("\r\n"))[outcome.line - 1]
     referee.expect_agreement(line, outcome)
 
     :rejected(problems) = outcome.verdict else continue

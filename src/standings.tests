@@ -136,7 +136,7 @@ fn with_notes(input: Str, notes: [List<u8>?]) -> List<u8> {
   for at, line in input.lines() {
     noted.extend(line)
     if notes.get(at) is some(some(drawn)) {
-      note = drawn.filter(byte => byte != '\n')
+      note = drawn.filter(byte => byte != '\n' and byte != '\r')
       is_number = note.first() is some(byte) and byte.is_digit()
       noted.extend(if is_number and not line.has('|') { "# " } else { "#" })
       noted.extend(note)

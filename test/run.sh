@@ -87,6 +87,12 @@ seq 200000 | awk -v card="$card" '{ print "# [B]\nLifter #" $1 ": " card " # jur
 check_cards 0
 cmp tied out
 
+# The same, with a CR alone at the end of each line.
+tr '\n' '\r' < cards > cr_cards
+mv cr_cards cards
+check_cards 0
+cmp tied out
+
 # Lines with a great many #s.
 hashes=$(seq 200000 | sed 's/.*/#1/' | tr -d '\n')
 printf '%s\n' "# $hashes" "[$hashes] # $hashes" "$hashes: $card $hashes" > cards
