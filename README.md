@@ -80,15 +80,29 @@ No place is shared. A tie goes to whoever got there first, by the first of these
 4. The lighter attempt just before that lift, and then the lighter one before that, after any changes and whether good or missed. A `.` is lighter than any weight.
 5. The earlier card, so type the cards in lot order.
 
+## Limits
+A line can't always show what it was meant for. These follow from the rule for `#`:
+- `#2 platform`, alone or after a heading, isn't a note, and is rejected as a card. Type `# 2 platform`.
+- `Ann Lee #B: …` is cut at the `#`, and rejected. So is a name with a `|` before its number.
+- A line that starts with `#A12` is a note, even if it was meant as a card. `#1 Ann Lee: …` competes, so don't leave out the space when you strike out a line.
+
+And these give no error:
+- A missing space makes another name, so `[Women 59kg]` and `[Women 59 kg]` are two classes.
+- A card in brackets with no `|` is a heading.
+- A card that's joined onto the end of a note is part of that note.
+- Zero bytes in a note or beside a heading aren't reported.
+
 ## What's proved and what's tested
 These rules are proved for any file and any step, starting from the bytes that were typed.
 
-**Notes**
-- A line is read just as far as its note, whatever bytes that holds.
-- Adding a note to a heading, or to a card that has its colon and its `|`, doesn't change what's read of that line.
-- A line with only a note is read as a blank one, unless a digit comes straight after the `#`. So `#` and a space strike out any line.
+**Lines and notes**
+- A file is read as the same lines, with the same numbers, whether they all end in LF, CR LF or CR.
+- A line is read just as far as its note, by the rule for `#` above, whatever bytes the note holds.
+- Adding `#`, a space and anything else to the end of a line, mistyped or not, doesn't change what's read of it. The space can be left out, unless a digit comes next and the line has no `|`.
+- A line with only a note is read as a blank one. So `#` and a space strike out any line.
+- A number such as `#12` with no `|` before it never cuts a line short, whatever slips the line has. Just as much is read as with a letter in place of the `#`.
 
-Every rule below is about what's left of a line once its note is cut off. It isn't proved that a card is never taken for a note, or a note for a card, and both can happen with no error. For example, `#12 Ann Lee: …` is skipped if its `|` is missing, and `[USA] #12 Ann Lee: …` is the heading `[USA]` with a note. REVIEWS.md has the known cases.
+Every rule below is about what's left of a line once its note is cut off.
 
 **Cards**
 - Each line that isn't blank or a heading gets one result, in order, with its line number.
@@ -115,14 +129,14 @@ Every rule below is about what's left of a line once its note is cut off. It isn
 - It prints each result once, in order. With `--places`, it prints the report on those same results.
 - Once its command line is accepted, it exits with 0 or 1 only after printing them, and the code says rightly whether a card was rejected. If it's told that they couldn't be written, it exits with 3.
 
-The proofs take the notation and the start of a note from src/grammar.stet, the columns of typing mistakes from src/mistakes.stet, and the rules for a tie from `wins_tie` in src/places.stet. They're about runs that finish, and don't rule out a crash or running out of memory. `stet prove --list-claims` lists them.
+The proofs take the notation, the end of a line and the start of a note from src/grammar.stet, the columns of typing mistakes from src/mistakes.stet, and the rules for a tie from `wins_tie` in src/places.stet. They're about runs that finish, and don't rule out a crash or running out of memory. `stet prove --list-claims` lists them.
 
 **Only tested**
 - Which names are the same, for athletes and for classes.
-- That a whole sheet prints the same totals, rejections and places with notes as without, apart from the cases in REVIEWS.md.
+- That a whole sheet prints the same totals, rejections and places with notes as without, and the same results and errors with any mix of line endings, or with a letter in place of a number's `#`.
 - Turning a result into its printed line, including the digits of the total.
 - Putting the report for `--places` together: its headings, each card's line with its three places, the empty lines and the line that says places are provisional.
 - The rest of each error's words, and printing the errors as FILE:LINE:COLUMN.
 - Reading the command line and the file, refusing them only when they're wrong, and the exit codes 2 and 141.
 
-The tests compare whole sheets and their places with separate models, with and without notes, and damaged cards with a second reader. They try names with every letter that has a case, and with every invisible character. They also run the built program on 200,000 cards, also placing them when all are tied, each has its own class or each has a note, and with a full disk for exit code 3.
+The tests compare whole sheets and their places with separate models, with and without notes, and damaged cards with a second reader. They add numbers, notes and mixed endings to lines with random slips. They try names with every letter that has a case, and with every invisible character. They also run the built program on 200,000 cards, also placing them when all are tied, each has its own class or each has a note, and with a full disk for exit code 3.

@@ -29,12 +29,14 @@ table Exit      | code: u8 {
 //
 // A tie goes to whoever got there first.
 //
-// A # starts a note, which runs to the end of its line and is never checked or printed:
+// A # starts a note, unless it has a digit (0 to 9) straight after it and no | anywhere before it
+// on the line. The note runs from the first # that starts one to the end of the line, and is never
+// checked or printed:
 //
 //   Bo Kim: 90- 90- 90- | . . .  # withdrew, elbow
 //
 // A note can also follow a heading, or have a line to itself, so # and a space strike out a line.
-// A name may still have a number, as in Ann Lee #12.
+// Any other # is an ordinary character, as in Ann Lee #12.
 data Options {
   file: cli.FileOrDash,  // the cards, or - for standard input
   step: Text,            // the least that the weight must rise after a good lift, such as 1 or 2.5

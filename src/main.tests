@@ -380,9 +380,16 @@ test "a file with only notes prints nothing" with scenarios {
   expect_places("# Club open\n\t# Weigh-in: 08:00\n#", "")
 }
 
-test "the help shows notes" with scenarios {
+test "the help shows notes, and where they start" with scenarios {
   with_sheet("", () => {
-    expect run_command("--help").stdout.contains(". . .  # withdrew")
+    help = run_command("--help").stdout
+    expect help.contains(". . .  # withdrew")
+    expect help.words()
+      .list()
+      .join(" ")
+      .contains(
+        "A # starts a note, unless it has a digit (0 to 9) straight after it and no | anywhere before it"
+      )
   })
 }
 
