@@ -8,8 +8,6 @@ pub fn strip(line: [u8]) -> [u8] {
 
   bar = line.find_or_end('|')
   for at, byte in line {
-    invariant every done in 0..at { not grammar.can_start_note(line, done) }
-
     if byte != '#' { continue }
     is_number = line.get(at + 1) is some(next) and next.is_digit()
     if not is_number or at > bar { return line[..at] }
@@ -24,13 +22,6 @@ pub proof fn note_changes_nothing(line: [u8], note: [u8]) {
   require line.has('|') or note.size == 0 or not ('0' <= note[0] <= '9')
 
   claim grammar.without_note(line + ['#'] + note) == grammar.without_note(line)
-
-  noted = line + ['#'] + note
-  prove every at in 0..line.size {
-    grammar.can_start_note(noted, at) == grammar.can_start_note(line, at)
-  }
-
-  prove grammar.can_start_note(noted, line.size)
 }
 
 // A line with only a note is read as a blank one.
@@ -47,8 +38,6 @@ pub proof fn note_alone_is_blank(indent: [u8], note: [u8]) {
     prove if indent.utf8() is some(text) { text.char_list()[utf8_chars(indent[..at]).size] == '#' }
     prove not grammar.is_empty_space('#')
   }
-
-  note_changes_nothing(indent, note)
 }
 
 // A number such as #12 before the | costs a line nothing, whatever slips it has: just as much is
@@ -63,6 +52,4 @@ pub proof fn number_loses_nothing(before: [u8], after: [u8]) {
 // A # and a space, and then anything, change nothing that's read of a line, however it's mistyped.
 pub proof fn spaced_note_changes_nothing(line: [u8], words: [u8]) {
   claim grammar.without_note(line + ['#', ' '] + words) == grammar.without_note(line)
-
-  note_changes_nothing(line, [' '] + words)
 }

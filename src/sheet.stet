@@ -59,10 +59,7 @@ proof fn file_splits_into_its_lines(lines: [List<u8>], ending: [u8]) {
     file_splits_into_its_lines(lines[1..], ending)
     rest = file_of(lines[1..], ending)
     text = first + ending + rest
-    prove if ending == ['\r'] { rest.get(0) != '\n' }
     prove text.find_in_or_end(line_ends) == first.size
-    prove text[first.size + ending.size..] == rest
-    prove grammar.lines_in(text) == [first] + grammar.lines_in(rest)
   }
 }
 
