@@ -24,6 +24,11 @@ pub proof fn note_changes_nothing(line: [u8], note: [u8]) {
   claim grammar.without_note(line + ['#'] + note) == grammar.without_note(line)
 }
 
+// A # and a space, and then anything, change nothing that's read of a line, however it's mistyped.
+pub proof fn spaced_note_changes_nothing(line: [u8], words: [u8]) {
+  claim grammar.without_note(line + ['#', ' '] + words) == grammar.without_note(line)
+}
+
 // A line with only a note is read as a blank one.
 pub proof fn note_alone_is_blank(indent: [u8], note: [u8]) {
   require indent.size <= Size.max_items()
@@ -47,9 +52,4 @@ pub proof fn number_loses_nothing(before: [u8], after: [u8]) {
 
   claim grammar.without_note(before + ['#'] + after).size
     == grammar.without_note(before + ['N'] + after).size
-}
-
-// A # and a space, and then anything, change nothing that's read of a line, however it's mistyped.
-pub proof fn spaced_note_changes_nothing(line: [u8], words: [u8]) {
-  claim grammar.without_note(line + ['#', ' '] + words) == grammar.without_note(line)
 }

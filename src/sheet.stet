@@ -26,43 +26,6 @@ spec fn lines_of(input: [u8]) -> List<List<u8>> {
   grammar.lines_in(text).map(line => line.first_items(grammar.without_note(line).size))
 }
 
-// The file that has these lines, each with this ending.
-spec fn file_of(lines: [List<u8>], ending: [u8]) -> List<u8> {
-  decreases lines.size
-
-  first = lines.first() else return []
-  first + ending + file_of(lines[1..], ending)
-}
-
-// Every line that was typed is read, under its own number, whichever ending the lines have.
-pub proof fn endings_change_nothing(lines: [List<u8>], ending: [u8]) {
-  require ending == ['\n'] or ending == ['\r', '\n'] or ending == ['\r']
-  require every line in lines { not line.has('\n') and not line.has('\r') }
-
-  claim lines_of([0xef, 0xbb, 0xbf] + file_of(lines, ending))
-    == lines.map(line => grammar.without_note(line))
-  claim if not file_of(lines, ending).starts_with([0xef, 0xbb, 0xbf]) {
-    lines_of(file_of(lines, ending)) == lines.map(line => grammar.without_note(line))
-  }
-
-  file_splits_into_its_lines(lines, ending)
-}
-
-proof fn file_splits_into_its_lines(lines: [List<u8>], ending: [u8]) {
-  require ending == ['\n'] or ending == ['\r', '\n'] or ending == ['\r']
-  require every line in lines { not line.has('\n') and not line.has('\r') }
-  decreases lines.size
-
-  claim grammar.lines_in(file_of(lines, ending)) == lines
-
-  if lines.first() is some(first) {
-    file_splits_into_its_lines(lines[1..], ending)
-    rest = file_of(lines[1..], ending)
-    text = first + ending + rest
-    prove text.find_in_or_end(line_ends) == first.size
-  }
-}
-
 // The numbers of the lines that aren't blank or headings.
 spec fn card_lines(lines: [List<u8>]) -> List<Int> {
   last = lines.last() else return []
@@ -180,6 +143,43 @@ fn split_lines(text: [u8]) -> List<[u8]> {
   }
 
   lines
+}
+
+// The file that has these lines, each with this ending.
+spec fn file_of(lines: [List<u8>], ending: [u8]) -> List<u8> {
+  decreases lines.size
+
+  first = lines.first() else return []
+  first + ending + file_of(lines[1..], ending)
+}
+
+// Every line that was typed is read, under its own number, whichever ending the lines have.
+pub proof fn endings_change_nothing(lines: [List<u8>], ending: [u8]) {
+  require ending == ['\n'] or ending == ['\r', '\n'] or ending == ['\r']
+  require every line in lines { not line.has('\n') and not line.has('\r') }
+
+  claim lines_of([0xef, 0xbb, 0xbf] + file_of(lines, ending))
+    == lines.map(line => grammar.without_note(line))
+  claim if not file_of(lines, ending).starts_with([0xef, 0xbb, 0xbf]) {
+    lines_of(file_of(lines, ending)) == lines.map(line => grammar.without_note(line))
+  }
+
+  file_splits_into_its_lines(lines, ending)
+}
+
+proof fn file_splits_into_its_lines(lines: [List<u8>], ending: [u8]) {
+  require ending == ['\n'] or ending == ['\r', '\n'] or ending == ['\r']
+  require every line in lines { not line.has('\n') and not line.has('\r') }
+  decreases lines.size
+
+  claim grammar.lines_in(file_of(lines, ending)) == lines
+
+  if lines.first() is some(first) {
+    file_splits_into_its_lines(lines[1..], ending)
+    rest = file_of(lines[1..], ending)
+    text = first + ending + rest
+    prove text.find_in_or_end(line_ends) == first.size
+  }
 }
 
 spec fn is_read_from(lines: [List<u8>], row: Row) -> Bool {
