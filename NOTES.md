@@ -1,9 +1,5 @@
 # Notes
 
-## Open questions
-1. May a name have a `|` and then a number, as in `Cy Diaz | 87+ #14`? Rule 12 would have that card checked like any other, but by the owner's rule a `#` after a `|` starts a note. For now the card is cut there, and rejected as `(line N)`, so it doesn't vanish. `#14 Cy Diaz | 87+` works.
-2. Should a line be reported if the rule for `#` leaves a heading or a card that nobody meant? `[USA] #A12 Ann Lee: …` is the heading `[USA]` with a note, and `[Women 59 kg] #2 see [form 4]` is a class of its own. Both follow from the owner's rule, and give no error, but neither is among the limits that the owner accepted.
-
 ## Rules that must always hold
 1. A card with a third change on one attempt is rejected.
 2. A card is rejected if a declaration or a change is below the previous attempt in that event, or is less than a step above it when that was a good lift.
@@ -16,7 +12,7 @@
 9. With `--places`, every card is listed exactly once, under its own class, with the same total or rejection as without it.
 10. A card in another class never changes my places, unless it shares a name with one in mine.
 11. Adding `#`, a space and any words to the end of any line, mistyped or not, changes nobody's total, rejection or place. Nor does any other note.
-12. A card with a number such as `#12` in its name is checked and listed like any other, whatever slips it has.
+12. A card with a number such as `#12` in its name, and no `|` before that number, is checked and listed like any other, whatever slips it has.
 13. A sheet gets the same results and errors whether its lines end in LF, CR LF or CR.
 
 ## Other rules

@@ -83,12 +83,15 @@ No place is shared. A tie goes to whoever got there first, by the first of these
 ## Limits
 A line can't always show what it was meant for. These follow from the rule for `#`:
 - `#2 platform`, alone or after a heading, isn't a note, and is rejected as a card. Type `# 2 platform`.
-- `Ann Lee #B: …` is cut at the `#`, and rejected. So is a name with a `|` before its number.
+- `Ann Lee #B: …` is cut at the `#`, and rejected.
+- A name with a `|` before its number, such as `Cy Diaz | 87+ #14`, is cut at the `#` and rejected too. The rule about numbered cards is for a number with no `|` before it, so type `#14 Cy Diaz | 87+`.
 - A line that starts with `#A12` is a note, even if it was meant as a card. `#1 Ann Lee: …` competes, so don't leave out the space when you strike out a line.
 
 And these give no error:
 - A missing space makes another name, so `[Women 59kg]` and `[Women 59 kg]` are two classes.
 - A card in brackets with no `|` is a heading.
+- `[USA] #A12 Ann Lee: …` is the heading `[USA]` with a note, so Ann gets no result.
+- `[Women 59 kg] #2 see [form 4]` is a class of its own.
 - A card that's joined onto the end of a note is part of that note.
 - Zero bytes in a note or beside a heading aren't reported.
 
