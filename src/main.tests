@@ -1,9 +1,5 @@
-// These tests run the real main on a simulated machine.
 import server/scenarios { CommandResult, run_command, start_command }
-
-fn with_sheet(cards: Str, scene: fn()) {
-  scenarios.run(main, autostart: false, files: [("meet", cards)], scene)
-}
+import ./command/run { expect_places, expect_results, run_on, with_cards }
 
 test "totals are printed in the order of the cards, and having no total isn't an error"
     with scenarios {
@@ -18,8 +14,8 @@ test "totals are printed in the order of the cards, and having no total isn't an
     Cy: no total (no good snatch, no good clean and jerk)
 
     """
-  with_sheet(cards, () => {
-    expect run_command("--step 1 meet") == CommandResult { stdout: results }
+  expect_results(cards, results)
+  with_cards("", () => {
     expect run_command("-s 1 -", input: cards) == CommandResult { stdout: results }
   })
 }
@@ -31,71 +27,54 @@ test "a rejected card has no total, and the others keep theirs" with scenarios {
     Bo: 90+ . . | 120+ . .
     Cy 70+ . . | 90+ . .
     """
-  with_sheet(cards, () => {
-    expect run_command("--step 1 meet") == CommandResult {
-      exit_code: 1,
-      stdout: "Ann: rejected\nBo: 210 (snatch 90, clean and jerk 120)\n(line 4): rejected\n",
-      stderr: "meet:1:15: snatch 1: the change to 83 is over the limit of 2 changes\n"
-        + "meet:4:1: a card starts with the athlete's name and a colon\n",
-    }
-  })
+  expect run_on(cards) == CommandResult {
+    exit_code: 1,
+    stdout: "Ann: rejected\nBo: 210 (snatch 90, clean and jerk 120)\n(line 4): rejected\n",
+    stderr: "cards:1:15: snatch 1: the change to 83 is over the limit of 2 changes\n"
+      + "cards:4:1: a card starts with the athlete's name and a colon\n",
+  }
 }
 
 test "the step comes from the command line" with scenarios {
-  with_sheet("Ann: 80+ 82+ . | 100+ . .", () => {
-    expect run_command("--step 2 meet").exit_code == 0
-    expect run_command("--step 2.5 meet").exit_code == 1
-  })
+  card = "Ann: 80+ 82+ . | 100+ . ."
+  expect run_on(card, "--step 2 cards").exit_code == 0
+  expect run_on(card, "--step 2.5 cards").exit_code == 1
 }
 
 test "a file from Windows is read like any other" with scenarios {
-  with_sheet("\u{feff}Ann: 80+ . . | 100+ . .\r\n \r\n", () => {
-    expect run_command("--step 1 meet")
-      == CommandResult { stdout: "Ann: 180 (snatch 80, clean and jerk 100)\n" }
-  })
+  cards = "\u{feff}Ann: 80+ . . | 100+ . .\r\n \r\n"
+  expect_results(cards, "Ann: 180 (snatch 80, clean and jerk 100)\n")
 }
 
 test "two files from Windows can be joined, even if one starts with a blank line" with scenarios {
-  with_sheet(
+  expect_results(
     "\u{feff}Ann: 80+ . . | 100+ . .\r\n" + "\u{feff}\r\nBo: 90+ . . | 120+ . .\r\n",
-    () => {
-      expect run_command("--step 1 meet") == CommandResult {
-        stdout: "Ann: 180 (snatch 80, clean and jerk 100)\nBo: 210 (snatch 90, clean and jerk 120)\n",
-      }
-    },
+    "Ann: 180 (snatch 80, clean and jerk 100)\nBo: 210 (snatch 90, clean and jerk 120)\n",
   )
 }
 
-test "an empty sheet has no results" with scenarios {
-  with_sheet("", () => { expect run_command("--step 1 meet") == CommandResult {} })
-}
+test "an empty sheet has no results" with scenarios { expect_results("", "") }
 
 test "a card can't send control codes to the terminal" with scenarios {
-  with_sheet("A\u{1b}[8m: \u{1b}[8m+ . . | . . .", () => {
-    result = run_command("--step 1 meet")
-    expect result.stdout == "A\u{fffd}[8m: rejected\n"
-    expect result.stderr.ends_with("but found \"\u{fffd}[8m\"\n")
-  })
+  result = run_on("A\u{1b}[8m: \u{1b}[8m+ . . | . . .")
+  expect result.stdout == "A\u{fffd}[8m: rejected\n"
+  expect result.stderr.ends_with("but found \"\u{fffd}[8m\"\n")
 }
 
 test "a step that's missing, repeated or not a weight is refused" with scenarios {
-  with_sheet("Ann: 80+ . . | 100+ . .", () => {
-    for options in ["", "-s 1 -s 2", "-s 0", "-s -1", "-s 0.0001", "-s x"] {
-      result = run_command("{options} meet")
-      expect result.exit_code == 2 and result.stdout == "" and result.stderr.contains("--step")
-    }
-  })
+  for options in ["", "-s 1 -s 2", "-s 0", "-s -1", "-s 0.0001", "-s x"] {
+    result = run_on("Ann: 80+ . . | 100+ . .", "{options} cards")
+    expect result.exit_code == 2 and result.stdout == "" and result.stderr.contains("--step")
+  }
 }
 
 test "a missing file is reported" with scenarios {
-  with_sheet("", () => {
-    expect run_command("--step 1 x")
-      == CommandResult { exit_code: 2, stderr: "liftcheck: \"x\": no such file or folder\n" }
-  })
+  expect run_on("", "--step 1 x")
+    == CommandResult { exit_code: 2, stderr: "liftcheck: \"x\": no such file or folder\n" }
 }
 
 test "a pipe that nobody reads ends the command quietly, and not as a success" with scenarios {
-  with_sheet("", () => {
+  with_cards("", () => {
     command = start_command("--step 1 -")
     command.close_output()
     command.type_text("Ann: 80+ . . | 100+ . .")
@@ -119,19 +98,7 @@ test "headings print nothing, and a card's name may still have brackets" with sc
     Ed: no total (no good snatch, clean and jerk 150)
 
     """
-  with_sheet(cards, () => {
-    expect run_command("--step 1 meet") == CommandResult { stdout: results }
-  })
-}
-
-// Expects these lines from --places, and the same errors and exit code as without it.
-fn expect_places(cards: Str, lines: Str, step: Str = "1", error: Str = "") {
-  scenarios.run(main, autostart: false, files: [("cards", cards)], () => {
-    plain = run_command("--step {step} cards")
-    expect plain.exit_code == (if error == "" { 0 } else { 1 }) and plain.stderr.contains(error)
-    expect run_command("--step {step} --places cards")
-      == CommandResult { ..plain, stdout: if lines == "" { "" } else { "{lines}\n" } }
-  })
+  expect_results(cards, results)
 }
 
 test "each class is placed by total and in each event, and a rejected card makes it provisional"
@@ -147,7 +114,7 @@ test "each class is placed by total and in each event, and a rejected card makes
     Ed Fox: 120+ 125- 125- | 150+ . .
     Gus Hale: 118+ 122+ . | 150- 150- 150-
     """
-  lines = """
+  places = """
     [Women 59 kg]
     1. Ann Lee: 191 (snatch 84 place 2, clean and jerk 107 place 2)
     2. Di Ross: 190 (snatch 85 place 1, clean and jerk 105 place 3)
@@ -158,8 +125,9 @@ test "each class is placed by total and in each event, and a rejected card makes
     [Men 73 kg]
     1. Ed Fox: 270 (snatch 120 place 2, clean and jerk 150 place 1)
     - Gus Hale: no total (snatch 122 place 1, no good clean and jerk)
+
     """
-  expect_places(cards, lines, error: "cards:4:14:")
+  expect_places(cards, places, errors: ["cards:4:14:"])
 }
 
 test "equal totals go to the lighter clean and jerk, and then the earlier attempt" with scenarios {
@@ -168,12 +136,13 @@ test "equal totals go to the lighter clean and jerk, and then the earlier attemp
     Bo: . . 82.5+ | 95+ 97.5+ 100+
     Cy: 80+ 82.5+ . | 97.5+ 100+ 105-
     """
-  lines = """
+  places = """
     1. Cy: 182.5 (snatch 82.5 place 1, clean and jerk 100 place 2)
     2. Bo: 182.5 (snatch 82.5 place 2, clean and jerk 100 place 3)
     3. Ann: 182.5 (snatch 80 place 3, clean and jerk 102.5 place 1)
+
     """
-  expect_places(cards, lines, step: "2.5")
+  expect_places(cards, places, step: "2.5")
 }
 
 test "equal lifts go to the lighter attempts before them" with scenarios {
@@ -184,14 +153,15 @@ test "equal lifts go to the lighter attempts before them" with scenarios {
     Cy: 81+ 82+ 85+ | 99+ 104+ 106+
     Di: 84+ . 85+ | 100+ 104- 106+
     """
-  lines = """
+  places = """
     [Women 64 kg]
     1. Bo: 191 (snatch 85 place 3, clean and jerk 106 place 1)
     2. Cy: 191 (snatch 85 place 2, clean and jerk 106 place 2)
     3. Ann: 191 (snatch 85 place 4, clean and jerk 106 place 3)
     4. Di: 191 (snatch 85 place 1, clean and jerk 106 place 4)
+
     """
-  expect_places(cards, lines)
+  expect_places(cards, places)
 }
 
 test "the groups of a class are placed together, and an empty class prints nothing" with scenarios {
@@ -206,7 +176,7 @@ test "the groups of a class are placed together, and an empty class prints nothi
     Cal: 122+ . . | 150+ . .
     Dan: 120+ . . | 153+ . .
     """
-  lines = """
+  places = """
     1. Guest: 130 (snatch 60 place 1, clean and jerk 70 place 1)
 
     [Men 81 kg]
@@ -216,8 +186,9 @@ test "the groups of a class are placed together, and an empty class prints nothi
 
     [Men 96 kg]
     1. Bob: 310 (snatch 140 place 1, clean and jerk 170 place 1)
+
     """
-  expect_places(cards, lines)
+  expect_places(cards, places)
 }
 
 test "an athlete has one card in the whole file" with scenarios {
@@ -230,7 +201,7 @@ test "an athlete has one card in the whole file" with scenarios {
     [Women 71 kg]
     Cy: 70- 70- 70- | . . .
     """
-  lines = """
+  places = """
     [Women 59 kg]
     1. Bo: 180 (snatch 80 place 1, clean and jerk 100 place 1)
     - Ann: rejected
@@ -242,8 +213,13 @@ test "an athlete has one card in the whole file" with scenarios {
 
     [Women 71 kg]
     - Cy: no total (no good snatch, no good clean and jerk)
+
     """
-  expect_places(cards, lines, error: "another card")
+  errors = [
+    "cards:2:1: this athlete has another card, on line 5",
+    "cards:5:1: this athlete has another card, on line 2",
+  ]
+  expect_places(cards, places, errors)
 }
 
 test "a mistyped heading is a rejected card, and starts no group" with scenarios {
@@ -255,7 +231,7 @@ test "a mistyped heading is a rejected card, and starts no group" with scenarios
     []
     [Cy: 90+ . . | 110+ . .]
     """
-  lines = """
+  places = """
     [Women 59 kg]
     1. Bo: 190 (snatch 85 place 1, clean and jerk 105 place 1)
     2. Ann: 180 (snatch 80 place 2, clean and jerk 100 place 2)
@@ -263,8 +239,9 @@ test "a mistyped heading is a rejected card, and starts no group" with scenarios
     - (line 5): rejected
     - [Cy: rejected
     Places are provisional until the rejected cards are mended.
+
     """
-  expect_places(cards, lines, error: "cards:3:1:")
+  expect_places(cards, places, errors: ["cards:3:1:", "cards:5:1:", "cards:6:23:", "cards:6:25:"])
 }
 
 test "with no cards there are no places" with scenarios {
@@ -274,15 +251,13 @@ test "with no cards there are no places" with scenarios {
 test "a heading can't send control codes to the terminal" with scenarios {
   expect_places(
     "\u{feff}[A\u{1b}[8m]\r\nBo: 1+ . . | . . .\r\n",
-    "[A\u{fffd}[8m]\n- Bo: no total (snatch 1 place 1, no good clean and jerk)",
+    "[A\u{fffd}[8m]\n- Bo: no total (snatch 1 place 1, no good clean and jerk)\n",
   )
 }
 
 test "the help shows headings and places" with scenarios {
-  with_sheet("", () => {
-    help = run_command("--help").stdout
-    expect help.contains("[Women 59 kg]") and help.contains("--places")
-  })
+  help = run_on("", "--help").stdout
+  expect help.contains("[Women 59 kg]") and help.contains("--places")
 }
 
 test "a note follows a card or a heading, or has a line to itself" with scenarios {
@@ -298,9 +273,7 @@ test "a note follows a card or a heading, or has a line to itself" with scenario
     Bo Kim: no total (no good snatch, no good clean and jerk)
 
     """
-  with_sheet(cards, () => {
-    expect run_command("--step 1 meet") == CommandResult { stdout: results }
-  })
+  expect_results(cards, results)
 }
 
 test "a note needs no space before it, and may be empty" with scenarios {
@@ -311,9 +284,7 @@ test "a note needs no space before it, and may be empty" with scenarios {
     Di Ross: 190 (snatch 85, clean and jerk 105)
 
     """
-  with_sheet(cards, () => {
-    expect run_command("--step 1 meet") == CommandResult { stdout: results }
-  })
+  expect_results(cards, results)
 }
 
 test "a line with only a note counts in line numbers" with scenarios {
@@ -324,19 +295,13 @@ test "a line with only a note counts in line numbers" with scenarios {
     Di Ross: 80+ 85+ 87- | 100+ 105+ 108-
 
     """
-  with_sheet(cards, () => {
-    result = run_command("--step 1 meet")
-    expect result.stdout == "Cy Diaz: rejected\nDi Ross: 190 (snatch 85, clean and jerk 105)\n"
-    expect result.exit_code == 1 and result.stderr.starts_with("meet:3:14:")
-  })
+  results = "Cy Diaz: rejected\nDi Ross: 190 (snatch 85, clean and jerk 105)\n"
+  expect_results(cards, results, errors: ["cards:3:14:"])
 }
 
 test "an attempt in a note is missing from the card" with scenarios {
-  with_sheet("Bo Kim: 90+ 93- 93+ | 120+ 125- # 125+\n", () => {
-    result = run_command("--step 1 meet")
-    expect result.stdout == "Bo Kim: rejected\n"
-    expect result.exit_code == 1 and result.stderr.starts_with("meet:1:33:")
-  })
+  card = "Bo Kim: 90+ 93- 93+ | 120+ 125- # 125+\n"
+  expect_results(card, "Bo Kim: rejected\n", errors: ["cards:1:33:"])
 }
 
 test "a heading that's struck out starts no group" with scenarios {
@@ -347,12 +312,13 @@ test "a heading that's struck out starts no group" with scenarios {
     Al Roy: 120+ 125+ 128- | 150+ 155+ 158- # record attempt
 
     """
-  lines = """
+  places = """
     [Men 73 kg]
     1. Al Roy: 280 (snatch 125 place 2, clean and jerk 155 place 1)
     2. Ed Fox: 280 (snatch 125 place 1, clean and jerk 155 place 2)
+
     """
-  expect_places(cards, lines)
+  expect_places(cards, places)
 }
 
 test "a note tells neither two athletes nor two classes apart" with scenarios {
@@ -365,15 +331,16 @@ test "a note tells neither two athletes nor two classes apart" with scenarios {
     Di Ross: 70+ . . | 90+ . .
 
     """
-  lines = """
+  places = """
     [Women 59 kg]
     1. Bo Kim: 160 (snatch 70 place 1, clean and jerk 90 place 1)
     2. Di Ross: 160 (snatch 70 place 2, clean and jerk 90 place 2)
     - Ann Lee: rejected
     - Ann Lee: rejected
     Places are provisional until the rejected cards are mended.
+
     """
-  expect_places(cards, lines, error: "cards:2:1:")
+  expect_places(cards, places, errors: ["cards:2:1:", "cards:5:1:"])
 }
 
 test "a file with only notes prints nothing" with scenarios {
@@ -381,16 +348,13 @@ test "a file with only notes prints nothing" with scenarios {
 }
 
 test "the help shows notes, and where they start" with scenarios {
-  with_sheet("", () => {
-    help = run_command("--help").stdout
-    expect help.contains(". . .  # withdrew")
-    expect help.words()
-      .list()
-      .join(" ")
-      .contains(
-        "A # starts a note, unless it has a digit (0 to 9) straight after it and no | anywhere before it"
-      )
-  })
+  help = run_on("", "--help").stdout
+  expect help.contains(". . .  # withdrew")
+
+  unwrapped = help.words().list().join(" ")
+  expect unwrapped.contains(
+    "A # starts a note, unless it has a digit (0 to 9) straight after it and no | anywhere before it"
+  )
 }
 
 test "a mistyped card that starts with a lot number is rejected, and doesn't vanish"
@@ -402,14 +366,16 @@ test "a mistyped card that starts with a lot number is rejected, and doesn't van
     #15 Di Ross: 80 83 85 | 100 105 107
 
     """
-  lines = """
+  places = """
     1. #13 Bo Kim: 160 (snatch 70 place 1, clean and jerk 90 place 1)
     - #12 Ann Lee: rejected
     - (line 3): rejected
     - #15 Di Ross: rejected
     Places are provisional until the rejected cards are mended.
+
     """
-  expect_places(cards, lines, error: "cards:1:40:")
+  errors = ["cards:1:40:", "cards:3:1:"] + [16, 19, 22, 28, 32, 36].map(at => "cards:4:{at}:")
+  expect_places(cards, places, errors)
 }
 
 test "a mistyped card with a number after its name has that name, and its own error"
@@ -420,13 +386,14 @@ test "a mistyped card with a number after its name has that name, and its own er
     Ann Lee #13: 70+ . . | 90+ . .
 
     """
-  lines = """
+  places = """
     1. Ann Lee #13: 160 (snatch 70 place 1, clean and jerk 90 place 1)
     - Ann Lee #12: rejected
     - Ann Lee #12: rejected
     Places are provisional until the rejected cards are mended.
+
     """
-  expect_places(cards, lines, error: "cards:1:40: expected a |")
+  expect_places(cards, places, errors: ["cards:1:1:", "cards:1:40: expected a |", "cards:2:1:"])
 }
 
 test "a note doesn't get a mistyped card accepted" with scenarios {
@@ -436,13 +403,14 @@ test "a note doesn't get a mistyped card accepted" with scenarios {
     Cy Diaz # withdrew, entry was: 80+ . . | 100+ . .
 
     """
-  lines = """
+  places = """
     1. Bo Kim: 160 (snatch 70 place 1, clean and jerk 90 place 1)
     - (line 1): rejected
     - (line 3): rejected
     Places are provisional until the rejected cards are mended.
+
     """
-  expect_places(cards, lines, error: "cards:3:1:")
+  expect_places(cards, places, errors: ["cards:1:1:", "cards:3:1:"])
 }
 
 test "a note doesn't get a mistyped heading accepted" with scenarios {
@@ -453,14 +421,15 @@ test "a note doesn't get a mistyped heading accepted" with scenarios {
     Bo Kim: 70+ . . | 90+ . .
 
     """
-  lines = """
+  places = """
     [Session #2]
     1. Ann Lee: 180 (snatch 80 place 1, clean and jerk 100 place 1)
     2. Bo Kim: 160 (snatch 70 place 2, clean and jerk 90 place 2)
     - (line 3): rejected
     Places are provisional until the rejected cards are mended.
+
     """
-  expect_places(cards, lines, error: "cards:3:1:")
+  expect_places(cards, places, errors: ["cards:3:1:"])
 }
 
 test "a number may be anywhere in a name, and starts a note only after a |" with scenarios {
@@ -473,15 +442,16 @@ test "a number may be anywhere in a name, and starts a note only after a |" with
     #14 Cy Diaz | 87+: 85+ . . | 105+ . .
 
     """
-  lines = """
+  places = """
     [W [Youth] #1]
     1. [USA] #12 Ann Lee: 180 (snatch 80 place 1, clean and jerk 100 place 1)
     2. Bo Kim: 160 (snatch 70 place 2, clean and jerk 90 place 2)
 
     [W [Youth] #2]
     1. #14 Cy Diaz | 87+: 190 (snatch 85 place 1, clean and jerk 105 place 1)
+
     """
-  expect_places(cards, lines)
+  expect_places(cards, places)
 }
 
 test "a number with no | before it is no note, and a letter after a # is one" with scenarios {
@@ -500,21 +470,18 @@ test "a number with no | before it is no note, and a letter after a # is one" wi
     #1 Bo Kim: 160 (snatch 70, clean and jerk 90)
 
     """
-  with_sheet(cards, () => {
-    result = run_command("--step 1 meet")
-    expect result.stdout == results
-    expect result.exit_code == 1 and result.stderr.contains("meet:4:1:")
-  })
+  expect_results(cards, results, errors: ["cards:1:1:", "cards:2:1:", "cards:4:1:"])
 }
 
 test "a note ends at a CR, and doesn't hide the rest of the file" with scenarios {
   cards = "# Club open\r[Women 59 kg]\rAnn: 80+ . . | 100+ . . # jury\rBo Kim: 70+ . . | 90+ . .\r"
-  lines = """
+  places = """
     [Women 59 kg]
     1. Ann: 180 (snatch 80 place 1, clean and jerk 100 place 1)
     2. Bo Kim: 160 (snatch 70 place 2, clean and jerk 90 place 2)
+
     """
-  expect_places(cards, lines)
+  expect_places(cards, places)
 }
 
 test "a file may mix LF, CR LF and CR, and each counts as one line" with scenarios {
@@ -526,9 +493,5 @@ test "a file may mix LF, CR LF and CR, and each counts as one line" with scenari
     Cy Diaz: rejected
 
     """
-  with_sheet(cards, () => {
-    result = run_command("--step 1 meet")
-    expect result.stdout == results
-    expect result.exit_code == 1 and result.stderr.starts_with("meet:6:14:")
-  })
+  expect_results(cards, results, errors: ["cards:6:14:"])
 }
