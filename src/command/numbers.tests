@@ -81,3 +81,52 @@ test "a mistyped card with a number after its name has that name, and its own er
     """
   expect_places(cards, places, errors: ["cards:1:1:", "cards:1:40: expected a |", "cards:2:1:"])
 }
+
+test "the rule for # holds even where it cuts a name short or leaves a heading" with scenarios {
+  cards = """
+    [Women 59 kg]
+    Bo Kim: 70+ . . | 90+ . .
+    Cy Diaz | 87+ #14: 85+ . . | 105+ . .
+    [USA] #A12 Ann Lee: 80+ . . | 100+ . .
+    Di Ross: 75+ . . | 95+ . .
+    [Women 59 kg] #2 see [form 4]
+    Eve Fox: 60+ . . | 80+ . .
+
+    """
+  places = """
+    [Women 59 kg]
+    1. Bo Kim: 160 (snatch 70 place 1, clean and jerk 90 place 1)
+    - (line 3): rejected
+    Places are provisional until the rejected cards are mended.
+
+    [USA]
+    1. Di Ross: 170 (snatch 75 place 1, clean and jerk 95 place 1)
+
+    [Women 59 kg] #2 see [form 4]
+    1. Eve Fox: 140 (snatch 60 place 1, clean and jerk 80 place 1)
+
+    """
+  expect_places(cards, places, errors: ["cards:3:1:"])
+}
+
+test "a number in a name settles no tie" with scenarios {
+  cards = """
+    [men 73 KG]
+    [Men 81 kg]
+    #2 Al: 120+ . . | 150+ . .
+    #1 Bob: 120+ . . | 150+ . .
+    [Men 73 kg]
+    Cal: 110+ . . | 140+ . .
+
+    """
+  places = """
+    [men 73 KG]
+    1. Cal: 250 (snatch 110 place 1, clean and jerk 140 place 1)
+
+    [Men 81 kg]
+    1. #2 Al: 270 (snatch 120 place 1, clean and jerk 150 place 1)
+    2. #1 Bob: 270 (snatch 120 place 2, clean and jerk 150 place 2)
+
+    """
+  expect_places(cards, places)
+}
