@@ -46,9 +46,31 @@ pub fn mistyped(line: Str, slips: [Slip]) -> Text {
   typed
 }
 
-// The errors, and then what --places prints.
-pub fn placed(input: [u8]) -> List<Text> {
-  outcomes = sheet.check(input, 1)
-  outcomes.flat_map(outcome => outcome.errors("meet"))
-    + [standings.report(outcomes, sheet.group_names(input))]
+// A sheet with these lines. One that has a [ is a heading, and `to_card` makes a card of any other.
+pub fn sheet_of(lines: [Str], to_card: fn(Int, Str) -> Text) -> Text {
+  var input = ""
+  for at, line in lines {
+    input += if line.has('[') { "{line}\n" } else { "{to_card(at, line)}\n" }
+  }
+
+  input
 }
+
+// The lines of standard output, without --places.
+pub fn results_in(input: [u8], step: Weight = 1) -> List<Text> {
+  sheet.check(input, step).map(outcome => outcome.summary())
+}
+
+// The lines of standard error, for a file named meet.
+pub fn errors_in(input: [u8], step: Weight = 1) -> List<Text> {
+  sheet.check(input, step).flat_map(outcome => outcome.errors("meet"))
+}
+
+// What --places prints.
+pub fn standings_in(input: [u8]) -> Text {
+  standings.report(sheet.check(input, 1), sheet.group_names(input))
+}
+
+pub fn results_and_errors(input: [u8]) -> List<Text> { results_in(input) + errors_in(input) }
+
+pub fn standings_and_errors(input: [u8]) -> List<Text> { [standings_in(input)] + errors_in(input) }

@@ -1,6 +1,6 @@
 // Compares whole sheets with a model that's written from SPEC.md and NOTES.md. It counts in half
 // kilograms, types the cards itself, and calls none of the program's code.
-import ./sheet
+import ./helpers { errors_in, results_in }
 import ./weight { Kilograms, Weight }
 
 // Each call is drawn as a rise over the previous attempt, so that it's often near the minimum.
@@ -72,10 +72,9 @@ fn expect_model(plans: [Plan], step: Step) {
     for column in typed.error_columns { positions.push("meet:{index + 1}:{column}:") }
   }
 
-  outcomes = sheet.check(input, Weight.of(Kilograms.units(step * 500)) else panic("it's above 0"))
-  errors = outcomes.flat_map(outcome => outcome.errors("meet"))
-  expect outcomes.map(outcome => outcome.summary()) == results
-  expect errors.map(error => Text(error.cut(' ').0)) == positions
+  rise = Weight.of(Kilograms.units(step * 500)) else panic("it's above 0")
+  expect results_in(input, rise) == results
+  expect errors_in(input, rise).map(error => Text(error.cut(' ').0)) == positions
 }
 
 test "a sheet's results and error positions match the model" (plans: List<Plan>, step: Step) {

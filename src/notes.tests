@@ -1,9 +1,5 @@
-import ./helpers { Slip, mistyped, placed }
+import ./helpers { Slip, mistyped, results_and_errors, standings_and_errors }
 import ./sheet
-
-fn printed(input: [u8]) -> List<Text> {
-  sheet.check(input, 1).flat_map(outcome => [outcome.summary()] + outcome.errors("meet"))
-}
 
 test "a note may hold anything, after a card, a heading or nothing" {
   line = each("", " \t", "\u{feff}", "[A]", "[Day 1: A] ", "Ann: 80+ . . | . . .", "Ann: 80+ ")
@@ -13,22 +9,22 @@ test "a note may hold anything, after a card, a heading or nothing" {
 }
 
 test "an error at the end of the line points at the #" {
-  expect printed("Zoë: 80+ . . # | . . .")
+  expect results_and_errors("Zoë: 80+ . . # | . . .")
     == ["Zoë: rejected", "meet:1:14: expected a | between the snatch and the clean and jerk"]
-  expect printed("Zoë: . . . | . . 80#+")
+  expect results_and_errors("Zoë: . . . | . . 80#+")
     == ["Zoë: rejected", "meet:1:20: clean and jerk 3: expected + for a good lift or - for a miss"]
 }
 
 test "a number in a legal card's name starts no note" {
   name = each("Ann Lee #12", "Ann#12", "#12 Ann Lee", "Ann #0 #9", "#2 Ann | 87+", "[A] #1 Ann")
   note = each("", "#", " # Bo: 1+ . . | 1+ . .")
-  expect printed("{name}: 80+ . . | 100+ . .{note}")
+  expect results_and_errors("{name}: 80+ . . | 100+ . .{note}")
     == ["{name}: 180 (snatch 80, clean and jerk 100)"]
 }
 
 test "a card with a lot number has its own errors, and doesn't vanish" {
   name = each("Ann #12", "#12 Ann")
-  expect printed("{name}: 80+ 83 . | . . .")
+  expect results_and_errors("{name}: 80+ 83 . | . . .")
     == ["{name}: rejected", "meet:1:16: snatch 2: expected + for a good lift or - for a miss"]
 }
 
@@ -39,7 +35,7 @@ test "# and a space strike out any line" {
 
 test "any other # in a name starts a note" {
   name = each("Ann # B", "Ann #B", "Ann #/", "Ann #", "Ann ##2", "Ann #\u{662}", "Ann | 87+ #2")
-  expect printed("{name}: 80+ . . | 100+ . .")
+  expect results_and_errors("{name}: 80+ . . | 100+ . .")
     == ["(line 1): rejected", "meet:1:1: a card starts with the athlete's name and a colon"]
 }
 
@@ -58,7 +54,7 @@ test "a note can't supply a missing colon, and isn't printed" {
     "\u{0}\u{0}# Bo: 1+ . . | . . .",
   )
 
-  expect printed(line)
+  expect results_and_errors(line)
     == ["(line 1): rejected", "meet:1:1: a card starts with the athlete's name and a colon"]
 }
 
@@ -82,8 +78,8 @@ test "a card with a number in its name fares as any other does, whatever slips i
     card = "{after}: 80+ 83>84- . | 100+ 105+ 107-"
     typed = "{before}Q12{mistyped(card, slips)}"
     lettered = "[A]\n{typed}\nBo: 70+ . . | 90+ . .\n{before}Q12{card}\n"
-    expect placed(lettered.replace("Q", "#"))
-      == placed(lettered).map(text => text.replace("Q", "#"))
+    expect standings_and_errors(lettered.replace("Q", "#"))
+      == standings_and_errors(lettered).map(text => text.replace("Q", "#"))
   }
 }
 
@@ -94,7 +90,8 @@ test "# and a space change no error or place, whatever slips the line has" (slip
 
     // Between them, these have whatever the line may lack.
     for words in ["", "was: 80+ . . | 100+ . .", "| 100+ . .", "100+", "see [form 4]", "#2]"] {
-      expect placed("{above}# {words}{below}") == placed("{above}{below}")
+      expect standings_and_errors("{above}# {words}{below}")
+        == standings_and_errors("{above}{below}")
     }
   }
 }

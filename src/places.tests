@@ -1,10 +1,8 @@
+import ./helpers { sheet_of }
+
 // The places of these cards, which are given names. A heading only starts a group.
 fn places_of(lines: [Str], placing: Placing) -> List<Int?> {
-  var input = ""
-  for at, line in lines {
-    input += if line.has('[') { "{line}\n" } else { "A{at}: {line}\n" }
-  }
-
+  input = sheet_of(lines, (at, attempts) => "A{at}: {attempts}")
   place(sheet.check(input, 1), placing)
 }
 

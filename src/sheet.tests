@@ -1,14 +1,10 @@
 import unicode
-import ./helpers { Slip, mistyped, placed }
+import ./helpers { Slip, errors_in, mistyped, results_in, standings_and_errors }
 import ./referee
-
-fn errors_in(cards: [Str]) -> List<Text> {
-  check(cards.join("\n"), 1).flat_map(outcome => outcome.errors("meet"))
-}
 
 test "all of an athlete's cards are rejected if there's more than one" {
   ann = "Ann: 80+ . . | 100+ . ."
-  expect errors_in([ann, "Bo: 80+ . . | 100+ . .", ann, ann]) == [
+  expect errors_in("{ann}\nBo: 80+ . . | 100+ . .\n{ann}\n{ann}") == [
     "meet:1:1: this athlete has another card, on line 3",
     "meet:3:1: this athlete has another card, on line 1",
     "meet:4:1: this athlete has another card, on line 1",
@@ -17,7 +13,7 @@ test "all of an athlete's cards are rejected if there's more than one" {
 
 test "a name is the same whatever its case, spacing, encoding or invisible characters" {
   other = each("ZOË LEE", " Zoë \t Lee ", "Zoe\u{308} Lee", "\u{feff}Zoë Lee")
-  expect errors_in(["Zoë Lee: . . . | . . .", "{other}: . . . | . . ."]).size == 2
+  expect errors_in("Zoë Lee: . . . | . . .\n{other}: . . . | . . .").size == 2
 }
 
 // The characters that Unicode has, and that pass the filter.
@@ -31,7 +27,7 @@ fn chars_where(is_wanted: fn(Char) -> Bool) -> List<Char> {
 }
 
 fn is_one_athlete(name: Str, other: Str) -> Bool {
-  errors = errors_in(["{name}: . . . | . . .", "{other}: . . . | . . ."])
+  errors = errors_in("{name}: . . . | . . .\n{other}: . . . | . . .")
   errors.count(error => error.contains("has another card")) == 2
 }
 
@@ -50,7 +46,7 @@ test "changing the case of any letter changes no name" {
 
 test "a Turkish name is the same in capitals" {
   (name, capitals) = each(("Halil Mutlu", "HALİL MUTLU"), ("Işık", "IŞIK"))
-  expect errors_in(["{name}: 80+ . . | 100+ . .", "{capitals}: 90+ . . | 110+ . ."]).size == 2
+  expect errors_in("{name}: 80+ . . | 100+ . .\n{capitals}: 90+ . . | 110+ . .").size == 2
 }
 
 test "an invisible character changes no name, wherever it's put" {
@@ -61,7 +57,7 @@ test "an invisible character changes no name, wherever it's put" {
     other.push_char(char)
   }
 
-  expect errors_in(["Zoë Lee: . . . | . . .", "{other}: . . . | . . ."]).size == 2
+  expect errors_in("Zoë Lee: . . . | . . .\n{other}: . . . | . . .").size == 2
 }
 
 test "no character that can't be seen makes a name, or tells two apart" {
@@ -77,7 +73,7 @@ test "no character that can't be seen makes a name, or tells two apart" {
   exceptions = unseen.filter(char => {
     not is_one_athlete("Ann Lee", "{char}Ann {char} Lee{char}")
       or is_one_athlete("AnnLee", "Ann{char}Lee") == char.is_space()
-      or errors_in(["{char}: . . . | . . ."]) != ["meet:1:1: the athlete's name is missing"]
+      or errors_in("{char}: . . . | . . .") != ["meet:1:1: the athlete's name is missing"]
   })
 
   expect exceptions.map(char => Int(char)) == []
@@ -94,23 +90,23 @@ test "only an i loses its dot, and it keeps any other accent" {
 
 test "an accent or a lot number tells two athletes apart" {
   other = each("Zoe Lee", "Zoë Lee #12")
-  expect errors_in(["Zoë Lee: . . . | . . .", "{other}: . . . | . . ."]).is_empty()
+  expect errors_in("Zoë Lee: . . . | . . .\n{other}: . . . | . . .").is_empty()
 }
 
 test "somebody whose name is only like mine doesn't cost me my total" {
   other = each("AnnLee", "Ann\u{200b}Lee", "An nLee", "Lee Ann", "Ann", "Ann Le", "Ann-Lee", "")
-  outcomes = check("{other}: 80+ 79+ . | . . .\nAnn Lee: 80+ . . | 100+ . .", 1)
-  expect outcomes[1].summary() == "Ann Lee: 180 (snatch 80, clean and jerk 100)"
+  results = results_in("{other}: 80+ 79+ . | . . .\nAnn Lee: 80+ . . | 100+ . .")
+  expect results[1] == "Ann Lee: 180 (snatch 80, clean and jerk 100)"
 }
 
 test "the heaviest total is printed exactly" {
   top = "999999999999999.999"
-  expect check("A: {top}+ . . | {top}+ . .", 1)[0].summary()
+  expect results_in("A: {top}+ . . | {top}+ . .")[0]
     == "A: 1999999999999999.998 (snatch {top}, clean and jerk {top})"
 }
 
 test "two cards with no name aren't taken for one athlete's" {
-  expect errors_in([": . . . | . . .", ": . . . | . . ."])
+  expect errors_in(": . . . | . . .\n: . . . | . . .")
     == ["meet:1:1: the athlete's name is missing", "meet:2:1: the athlete's name is missing"]
 }
 
@@ -118,13 +114,13 @@ test "two names in another encoding aren't taken for one athlete's" {
   // These are Иван and Петр in Windows-1251.
   card = ": 80+ . . | 100+ . .\n"
   input = concat([[0xc8, 0xe2, 0xe0, 0xed], card, [0xcf, 0xe5, 0xf2, 0xf0], card])
-  expect check(input, 1).flat_map(outcome => outcome.errors("meet"))
+  expect errors_in(input)
     == ["meet:1:1: the name isn't valid UTF-8", "meet:2:1: the name isn't valid UTF-8"]
 }
 
 test "a line that looks empty is skipped, but one that was wiped out is rejected" {
   expect check(each("\u{a0}", " \u{3000}\t", "\u{feff}\u{200b}\r\n"), 1).is_empty()
-  expect errors_in(["\u{0}\u{0}\u{0}"])
+  expect errors_in("\u{0}\u{0}\u{0}")
     == ["meet:1:1: a card starts with the athlete's name and a colon"]
 }
 
@@ -180,10 +176,10 @@ test "the errors and places are the same whichever way each line ends" (lines: L
     mixed += text + if is_after_cr and line.ending == :lf { "\r\n" } else { line.ending.text }
   }
 
-  expected = placed(plain)
+  expected = standings_and_errors(plain)
   for input in [mixed, plain.replace("\n", "\r\n"), plain.replace("\n", "\r")] {
-    expect placed(input) == expected
-    expect placed("\u{feff}{input}") == expected
-    expect placed(input.trim_end_chars(ascii_set("\r\n"))) == expected
+    expect standings_and_errors(input) == expected
+    expect standings_and_errors("\u{feff}{input}") == expected
+    expect standings_and_errors(input.trim_end_chars(ascii_set("\r\n"))) == expected
   }
 }

@@ -1,6 +1,7 @@
 // Compares what --places prints with a model that's written from the rules in README.md. It types
 // the cards itself, and finds a place by counting who is ahead. It has few weights, so that most
 // meets have ties.
+import ./helpers { standings_in }
 
 // The rise over the least that may be asked for.
 type Rise = Int where 0 <= it <= 1
@@ -96,8 +97,10 @@ fn expected_class(heading: Str, class: [Athlete]) -> Text {
   text + "Places are provisional until the rejected cards are mended.\n"
 }
 
-// `notes` has the note for each of the first lines, if it has one. The model pays them no heed.
-fn expect_model(lines: [Line], notes: [List<u8>?] = []) {
+// A sheet as it's typed, and what --places should print for it.
+data Meet { input: Text, expected: Text }
+
+fn model(lines: [Line]) -> Meet {
   namesakes = lines.count(line => line is :card(plan) and plan.flaw == :namesake)
   var input = "", athletes = List<Athlete>(), class: Title? = none, group = 0
   var headings: List<(Title?, Text)> = [(none, "")]
@@ -127,42 +130,12 @@ fn expect_model(lines: [Line], notes: [List<u8>?] = []) {
     if not members.is_empty() { expected.push(expected_class(heading, members)) }
   }
 
-  noted = with_notes(input, notes)
-  expect report(sheet.check(noted, 1), sheet.group_names(noted)) == expected.join("\n")
+  Meet { input, expected: expected.join("\n") }
 }
 
-fn with_notes(input: Str, notes: [List<u8>?]) -> List<u8> {
-  var noted = List<u8>()
-  for at, line in input.lines() {
-    noted.extend(line)
-    if notes.get(at) is some(some(drawn)) {
-      note = drawn.filter(byte => byte != '\n' and byte != '\r')
-      is_number = note.first() is some(byte) and byte.is_digit()
-      noted.extend(if is_number and not line.has('|') { "# " } else { "#" })
-      noted.extend(note)
-    }
-
-    noted.push('\n')
-  }
-
-  noted
-}
-
-test "a meet's places match the model" (lines: List<Line>) { expect_model(lines) }
-
-test "notes of any bytes change no total, rejection or place" (
-  lines: List<Line>,
-  notes: List<List<u8>?>,
-) {
-  expect_model(lines, notes)
-}
-
-test "notes that look like cards or headings change no total, rejection or place" (
-  lines: List<Line>,
-) {
-  for note in ["Ann: 1+ . . | 1+ . .", "1: 1+ . . | 1+ . .", "[open]", "2]", " | 1+"] {
-    expect_model(lines, lines.map(_ => some(copy note.bytes)))
-  }
+test "a meet's places match the model" (lines: List<Line>) {
+  meet = model(lines)
+  expect standings_in(meet.input) == meet.expected
 }
 
 // Generated meets are small, so this one has every way to lift in each event, in two groups.
@@ -184,5 +157,45 @@ test "a class with every kind of tie matches the model" {
     }
   }
 
-  expect_model(lines)
+  meet = model(lines)
+  expect standings_in(meet.input) == meet.expected
+}
+
+// Adds a note to each of the first lines, unless `notes` has none for it.
+fn with_notes(input: Str, notes: [List<u8>?]) -> List<u8> {
+  var noted = List<u8>()
+  for at, line in input.lines() {
+    noted.extend(line)
+    if notes.get(at) is some(some(words)) { noted.extend(note_after(line, words)) }
+    noted.push('\n')
+  }
+
+  noted
+}
+
+// A # and these words, changed just enough to be a note on this line.
+fn note_after(line: Str, words: [u8]) -> List<u8> {
+  on_one_line = words.filter(byte => byte != '\n' and byte != '\r')
+
+  // With no | before it, a # and a digit are a number such as #12, so that note needs a space.
+  needs_space = on_one_line.first() is some(byte) and byte.is_digit() and not line.has('|')
+  concat([if needs_space { "# " } else { "#" }, on_one_line])
+}
+
+test "notes of any bytes change no total, rejection or place" (
+  lines: List<Line>,
+  notes: List<List<u8>?>,
+) {
+  meet = model(lines)
+  expect standings_in(with_notes(meet.input, notes)) == meet.expected
+}
+
+test "notes that look like cards or headings change no total, rejection or place" (
+  lines: List<Line>,
+) {
+  meet = model(lines)
+  for note in ["Ann: 1+ . . | 1+ . .", "1: 1+ . . | 1+ . .", "[open]", "2]", " | 1+"] {
+    notes = lines.map(_ => some(copy note.bytes))
+    expect standings_in(with_notes(meet.input, notes)) == meet.expected
+  }
 }
