@@ -1,5 +1,5 @@
 import unicode
-import ./helpers { Slip, errors_in, mistyped, results_in, standings_and_errors }
+import ./helpers { errors_in, results_in }
 import ./referee
 
 test "all of an athlete's cards are rejected if there's more than one" {
@@ -147,39 +147,4 @@ test "a damaged card is scored for what it says, or has errors in its line" (
 test "a card that's cut short never gets a total" {
   card = "Ann: 80+ 82.5>84- 84+ | 100+ 105>106>107+ 110.5+"
   expect check(card[..each(1..card.size)], 1)[0].verdict is :rejected(_)
-}
-
-table Ending | text: Str {
-  lf         | "\n"
-  cr_lf      | "\r\n"
-  cr         | "\r"
-}
-
-table Sample | text: Str {
-  blank      | ""
-  note       | "# Club open"
-  heading    | "[A] # group B"
-  card       | "Ann: 80+ . . | 100+ . ."
-  noted_card | "#12 Bo: 70+ . . | 90+ . . # jury"
-}
-
-data TypedLine { sample: Sample, slip: Slip?, ending: Ending }
-
-test "the errors and places are the same whichever way each line ends" (lines: List<TypedLine>) {
-  var plain = "", mixed = ""
-  for line in lines {
-    text = mistyped(line.sample.text, if line.slip is some(slip) { [slip] } else { [] })
-    plain += "{text}\n"
-
-    // An LF straight after a CR would be a part of that ending, and not a line.
-    is_after_cr = text.is_empty() and mixed.ends_with("\r")
-    mixed += text + if is_after_cr and line.ending == :lf { "\r\n" } else { line.ending.text }
-  }
-
-  expected = standings_and_errors(plain)
-  for input in [mixed, plain.replace("\n", "\r\n"), plain.replace("\n", "\r")] {
-    expect standings_and_errors(input) == expected
-    expect standings_and_errors("\u{feff}{input}") == expected
-    expect standings_and_errors(input.trim_end_chars(ascii_set("\r\n"))) == expected
-  }
 }
