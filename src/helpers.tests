@@ -2,6 +2,7 @@ import ./card { Attempt, Call, Mark }
 import ./sheet
 import ./standings
 import ./weight { Weight }
+import ./wording
 
 pub fn good(weights: [Weight]) -> Attempt { attempt(weights, :good) }
 
@@ -58,12 +59,12 @@ pub fn sheet_of(lines: [Str], to_card: fn(Int, Str) -> Text) -> Text {
 
 // The lines of standard output, without --places.
 pub fn results_in(input: [u8], step: Weight = 1) -> List<Text> {
-  sheet.check(input, step).map(outcome => outcome.summary())
+  sheet.check(input, step).map(outcome => wording.summary(outcome))
 }
 
 // The lines of standard error, for a file named meet.
 pub fn errors_in(input: [u8], step: Weight = 1) -> List<Text> {
-  sheet.check(input, step).flat_map(outcome => outcome.errors("meet"))
+  sheet.check(input, step).flat_map(outcome => wording.errors(outcome, "meet"))
 }
 
 // What --places prints.

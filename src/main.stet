@@ -7,6 +7,7 @@ import system
 import ./sheet
 import ./standings
 import ./weight
+import ./wording
 
 table Exit      | code: u8 {
   all_accepted  | 0
@@ -94,7 +95,7 @@ fn main() -> u8 {
 
   outcomes = sheet.check(input, step)
   for outcome in outcomes {
-    for error in outcome.errors(options.file.text()) { io.print_error(error) }
+    for error in wording.errors(outcome, options.file.text()) { io.print_error(error) }
   }
 
   group_names = if options.places { sheet.group_names(input) } else { none }
@@ -112,7 +113,7 @@ fn print_results(outcomes: [sheet.Outcome], group_names: List<Text>?) {
     if group_names is some(names) {
       io.printed() == standings.report(outcomes, names).bytes
     } else {
-      io.printed() == outcomes.flat_map(outcome => "{outcome.summary()}\n".bytes)
+      io.printed() == outcomes.flat_map(outcome => "{wording.summary(outcome)}\n".bytes)
     }
   }
 
@@ -120,6 +121,6 @@ fn print_results(outcomes: [sheet.Outcome], group_names: List<Text>?) {
     report = standings.report(outcomes, names)
     io.with_stdout(add => add(report))
   } else {
-    io.with_stdout(add => for outcome in outcomes { add("{outcome.summary()}\n") })
+    io.with_stdout(add => for outcome in outcomes { add("{wording.summary(outcome)}\n") })
   }
 }

@@ -1,7 +1,6 @@
-// A whole file of cards, and the result that's printed for each.
-import printf
+// Judges a whole file of cards.
 import unicode
-import ./card { Card, Event, Lift, Score }
+import ./card { Card }
 import ./grammar
 import ./lines { lines_of, read_lines }
 import ./mistakes
@@ -218,35 +217,4 @@ fn without_case(name: Str) -> Text {
 
 fn other_card(line: Int) -> Problem {
   Problem { column: 1, reason: "this athlete has another card, on line {line}" }
-}
-
-// The card's line in the results, with its place in each event if one is given.
-pub fn Outcome.summary(self, snatch_place: Int? = none, clean_and_jerk_place: Int? = none) -> Text {
-  who = if @name.is_empty() { "(line {@line})" } else { printf.replace_control_chars(@name) }
-  match @verdict {
-    :scored(score) => {
-      snatch = describe_lift(:snatch, score.snatch, snatch_place)
-      clean_and_jerk = describe_lift(:clean_and_jerk, score.clean_and_jerk, clean_and_jerk_place)
-      "{who}: {describe_total(score)} ({snatch}, {clean_and_jerk})"
-    }
-    :rejected(_) => "{who}: rejected"
-  }
-}
-
-// A line for each of the card's problems, in the form that editors can jump to.
-pub fn Outcome.errors(self, file_name: Str) -> List<Text> {
-  :rejected(problems) = @verdict else return []
-  problems.map(problem => {
-    printf.replace_control_chars("{file_name}:{@line}:{problem.column}: {problem.reason}")
-  })
-}
-
-fn describe_total(score: Score) -> Text {
-  if score.total() is some(total) { weight.show(total) } else { "no total" }
-}
-
-fn describe_lift(event: Event, best: Lift?, place: Int?) -> Text {
-  lift = best else return "no good {event.title}"
-  text = "{event.title} {weight.show(lift.weight)}"
-  if place is some(number) { "{text} place {number}" } else { text }
 }

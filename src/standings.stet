@@ -3,6 +3,7 @@ import printf
 import ./classes { Class }
 import ./places
 import ./sheet { Outcome }
+import ./wording
 
 // A card and its three places.
 data Standing { card: Outcome, total: Int?, snatch: Int?, clean_and_jerk: Int? }
@@ -50,7 +51,7 @@ fn in_listed_order(standings: [Standing]) -> List<Standing> {
 
 fn Standing.line(self) -> Text {
   prefix = if @total is some(place) { "{place}." } else { "-" }
-  "{prefix} {@card.summary(@snatch, @clean_and_jerk)}\n"
+  "{prefix} {wording.summary(@card, @snatch, @clean_and_jerk)}\n"
 }
 
 fn describe_class(class: Class) -> Text {
