@@ -1,13 +1,12 @@
 // Sorts the cards into their weight classes.
+import ./names
 import ./sheet { Outcome }
 
 // The cards are in file order. The name is empty if they came before the first heading.
 pub data Class { name: Text, cards: List<Outcome> }
 
 // Headings are compared as athletes' names are.
-spec fn is_same_class(name: Str, other: Str) -> Bool {
-  sheet.athlete_key(name) == sheet.athlete_key(other)
-}
+spec fn is_same_class(name: Str, other: Str) -> Bool { names.key(name) == names.key(other) }
 
 // Whether `first` is the first group with the same name as `group`.
 spec fn is_first_of(group_names: [Text], first: Int, group: Int) -> Bool {
@@ -24,16 +23,16 @@ fn first_groups(group_names: [Text]) -> List<Int> {
   var by_key = Map<Text?, Int>(), firsts = List<Int>()
   for group, name in group_names {
     // The map has the first group of each class so far.
-    invariant every done in 0..group { by_key.has(sheet.athlete_key(group_names[done])) }
+    invariant every done in 0..group { by_key.has(names.key(group_names[done])) }
     invariant every key, first in by_key {
       0 <= first < group
-        and sheet.athlete_key(group_names[first]) == key
-        and every earlier in 0..first { sheet.athlete_key(group_names[earlier]) != key }
+        and names.key(group_names[first]) == key
+        and every earlier in 0..first { names.key(group_names[earlier]) != key }
     }
 
     invariant firsts.size == group
 
-    firsts.push(by_key.get_or_insert(sheet.athlete_key(name), group))
+    firsts.push(by_key.get_or_insert(names.key(name), group))
   }
 
   firsts

@@ -1,9 +1,9 @@
 // Judges a whole file of cards.
-import unicode
 import ./card { Card }
 import ./grammar
 import ./lines { lines_of, read_lines }
 import ./mistakes
+import ./names
 import ./notation { Entry, Problem }
 import ./verdict { Verdict }
 import ./weight { Weight }
@@ -26,13 +26,14 @@ spec fn headings_in(lines: [List<u8>], count: Int) -> Int {
   lines.first_items(max(count, 0)).count(line => grammar.is_heading(line))
 }
 
+// A card with no readable name is nobody's.
 spec fn is_same_athlete(name: Str, other: Str) -> Bool {
-  athlete_key(name) is some(key) and athlete_key(other) == key
+  names.key(name) is some(key) and names.key(other) == key
 }
 
-spec fn is_repeated(names: [Text], at: Int) -> Bool {
-  name = names.get(at) else return false
-  any other_at, other in names { other_at != at and is_same_athlete(name, other) }
+spec fn is_repeated(athletes: [Text], at: Int) -> Bool {
+  name = athletes.get(at) else return false
+  any other_at, other in athletes { other_at != at and is_same_athlete(name, other) }
 }
 
 // Whether the verdict is right for what was typed. A repeated name is a mistake at column 1.
@@ -138,13 +139,13 @@ fn read_rows(input: [u8]) -> List<Row> {
   rows
 }
 
-// Whether `now` is `was`, with one more problem at the name if it's flagged.
-spec fn is_marked(was: Row, now: Row, is_flagged: Bool) -> Bool {
+// Whether `now` is `was`, with one more problem at the name if it has a namesake.
+spec fn is_flagged_if(was: Row, now: Row, has_namesake: Bool) -> Bool {
   now.line == was.line
     and now.group == was.group
     and now.entry.name == was.entry.name
     and now.entry.card == was.entry.card
-    and if is_flagged {
+    and if has_namesake {
       now.entry.problems.last() is some(flag)
         and flag.column == 1
         and now.entry.problems == was.entry.problems + [flag]
@@ -156,63 +157,44 @@ spec fn is_marked(was: Row, now: Row, is_flagged: Bool) -> Bool {
 // A second card would be three more attempts. Nothing says which card is right, so each is flagged.
 fn flag_repeated_names(edit rows: [Row]) {
   claim every at, row in rows {
-    is_marked((old rows)[at], row, is_repeated((old rows).map(each => each.entry.name), at))
+    is_flagged_if((old rows)[at], row, is_repeated((old rows).map(each => each.entry.name), at))
   }
 
-  spec names = rows.map(row => row.entry.name)
+  spec athletes = rows.map(row => row.entry.name)
   var first_rows = Map<Text, Int>(), repeated = Set<Int>()
   for at in 0..rows.size {
     // Of the rows so far, the map has each athlete's first, and the set has it if another followed.
-    invariant every key, row in first_rows { 0 <= row < at and athlete_key(names[row]) == key }
+    invariant every key, row in first_rows { 0 <= row < at and names.key(athletes[row]) == key }
     invariant every row in 0..at {
-      if athlete_key(names[row]) is some(key) { first_rows.has(key) }
+      if names.key(athletes[row]) is some(key) { first_rows.has(key) }
     }
 
     invariant every row: Int {
-      if repeated.has(row) { 0 <= row < at and is_repeated(names, row) }
+      if repeated.has(row) { 0 <= row < at and is_repeated(athletes, row) }
     }
 
     invariant every row in 0..at {
-      if athlete_key(names[row]) is some(key) and first_rows.get(key) is some(first) {
+      if names.key(athletes[row]) is some(key) and first_rows.get(key) is some(first) {
         first == row or repeated.has(first)
       }
     }
 
     invariant every row in 0..rows.size {
-      is_marked(
+      is_flagged_if(
         (old rows)[row],
         rows[row],
         row < at
-          and athlete_key(names[row]) is some(key)
+          and names.key(athletes[row]) is some(key)
           and (first_rows.get(key) != row or repeated.has(row)),
       )
     }
 
-    key = athlete_key(rows[at].entry.name) else continue
+    key = names.key(rows[at].entry.name) else continue
     first = first_rows.get_or_insert(key, at)
     if first == at { continue }
     rows[at].entry.problems.push(other_card(rows[first].line))
     if repeated.add(first) { rows[first].entry.problems.push(other_card(rows[at].line)) }
   }
-}
-
-// Ignores case and invisible characters, such as the byte-order mark where two files were joined.
-// A card with no readable name is nobody's.
-pub fn athlete_key(name: Str) -> Text? {
-  if name.is_empty() { return none }
-  visible = unicode.split_where(name, char => notation.is_invisible(char))
-  if visible.size == 1 { return without_case(name) }
-
-  // Taking a character out can bring two spaces together.
-  without_case(unicode.words(visible.join("")).join(" "))
-}
-
-// Turkish pairs i with İ and ı with I, and other languages pair i with I, so all four are one
-// letter here. `name_key` leaves ı as it is, and turns İ into an i with a combining dot.
-fn without_case(name: Str) -> Text {
-  key = unicode.name_key(name)
-  if key.is_ascii() { return key }
-  unicode.nfd(key).replace("ı", "i").replace("i\u{307}", "i")
 }
 
 fn other_card(line: Int) -> Problem {
