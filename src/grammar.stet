@@ -103,13 +103,13 @@ pub spec fn is_empty_space(char: Char) -> Bool {
 }
 
 // A blank line isn't a card.
-pub spec fn is_blank(line: [u8]) -> Bool {
+pub spec fn is_blank_line(line: [u8]) -> Bool {
   text = line.utf8() else return false
   every char in text.chars { is_empty_space(char) }
 }
 
 // Whether the bytes are UTF-8, and have nothing that can be seen.
-pub spec fn is_unseen(typed: [u8]) -> Bool {
+pub spec fn shows_nothing(typed: [u8]) -> Bool {
   text = typed.utf8() else return false
   every char in text.chars { is_empty_space(char) or unicode.category(char) == :control }
 }
@@ -119,8 +119,8 @@ pub spec fn is_unseen(typed: [u8]) -> Bool {
 pub spec fn heading_of(line: [u8]) -> List<u8>? {
   (before, some(rest)) = line.cut('[') else return none
   (name, some(after)) = rest.cut_last(']') else return none
-  is_name = name.utf8() is not none and not is_unseen(name) and not line.has('|')
-  if is_unseen(before) and is_name and is_unseen(after) { name } else { none }
+  is_name = name.utf8() is not none and not shows_nothing(name) and not line.has('|')
+  if shows_nothing(before) and is_name and shows_nothing(after) { name } else { none }
 }
 
 pub spec fn is_heading(line: [u8]) -> Bool { heading_of(line) is not none }

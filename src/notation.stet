@@ -8,6 +8,7 @@ import unicode
 import ./card { Attempt, Call, Card, Event, Mark, attempts_per_event }
 import ./grammar
 import ./mistakes
+import ./names
 import ./span { Span }
 import ./weight
 
@@ -27,10 +28,10 @@ pub spec fn name_of(typed: [u8]) -> Text {
   if mistakes.in_name(typed).size == 0 { unicode.words(text).join(" ") } else { "" }
 }
 
-// A control character isn't blank, though it can't be seen: a run of zeros may be cards that a
-// crash wiped out.
-pub fn is_blank(line: [u8]) -> Bool {
-  claim result == grammar.is_blank(line)
+// Whether the line is skipped. That's stricter than `names.shows_nothing`, which allows control
+// characters: a run of zeros may be cards that a crash wiped out.
+pub fn is_blank_line(line: [u8]) -> Bool {
+  claim result == grammar.is_blank_line(line)
 
   text = line.utf8() else return false
   text.chars.all(char => char.is_space() or unicode.is_default_ignorable(char))
@@ -47,10 +48,8 @@ pub fn read_heading(line: [u8]) -> Text? {
   if line.has('|') { return none }
   (before, some(rest)) = line.cut('[') else return none
   (typed, some(after)) = rest.cut_last(']') else return none
-  if not is_unseen(try before.utf8()) or not is_unseen(try after.utf8()) { return none }
-  name = try typed.utf8()
-  if is_unseen(name) { return none }
-  unicode.words(name).join(" ")
+  is_alone = names.shows_nothing(try before.utf8()) and names.shows_nothing(try after.utf8())
+  if is_alone { names.read(typed) } else { none }
 }
 
 pub fn read_entry(line: [u8]) -> Entry {
@@ -75,7 +74,7 @@ pub fn read_entry(line: [u8]) -> Entry {
   }
 
   var problems = List<Problem>()
-  name = read_name(line.cut(':').0, edit problems)
+  name = read_athlete(line.cut(':').0, edit problems)
   card = read_card(events, edit problems)
   Entry { name, card, problems }
 }
@@ -83,33 +82,19 @@ pub fn read_entry(line: [u8]) -> Entry {
 // How an attempt is named in a message, as in "snatch 2".
 pub fn attempt_title(event: Event, number: Int) -> Text { "{event.title} {number}" }
 
-// Whether the character shows nothing, not even a gap.
-pub fn is_invisible(char: Char) -> Bool {
-  unicode.is_default_ignorable(char) or (unicode.category(char) == :control and not char.is_space())
-}
-
-// Whether nothing in the text can be seen.
-fn is_unseen(text: Str) -> Bool {
-  text.chars.all(char => char.is_space() or is_invisible(char))
-}
-
-fn read_name(typed: [u8], edit problems: List<Problem>) -> Text {
+fn read_athlete(typed: [u8], edit problems: List<Problem>) -> Text {
   claim columns(problems) == columns(old problems) + mistakes.in_name(typed)
   claim result == name_of(typed)
 
+  if names.read(typed) is some(name) { return name }
   if typed.find_invalid_utf8() is some(at) {
     column = 1 + typed[..at].utf8_lossy().char_count()
     problems.push(Problem { column, reason: "the name isn't valid UTF-8" })
-    return ""
-  }
-
-  text = typed.utf8_lossy()
-  if is_unseen(text) {
+  } else {
     problems.push(Problem { column: 1, reason: "the athlete's name is missing" })
-    return ""
   }
 
-  unicode.words(text).join(" ")
+  ""
 }
 
 fn read_card(events: Span, edit problems: List<Problem>) -> Card {

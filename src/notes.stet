@@ -32,7 +32,7 @@ pub proof fn spaced_note_changes_nothing(line: [u8], words: [u8]) {
 // A line with only a note is read as a blank one.
 pub proof fn note_alone_is_blank(indent: [u8], note: [u8]) {
   require indent.size <= Size.max_items()
-  require grammar.is_blank(indent), note.size == 0 or not ('0' <= note[0] <= '9')
+  require grammar.is_blank_line(indent), note.size == 0 or not ('0' <= note[0] <= '9')
 
   claim grammar.without_note(indent + ['#'] + note) == indent
 

@@ -17,7 +17,7 @@ type Row { line: Int, group: Int, entry: Entry }
 // The numbers of the lines that aren't blank or headings.
 spec fn card_lines(lines: [List<u8>]) -> List<Int> {
   last = lines.last() else return []
-  is_card = not grammar.is_blank(last) and not grammar.is_heading(last)
+  is_card = not grammar.is_blank_line(last) and not grammar.is_heading(last)
   card_lines(lines[..lines.size - 1]) + if is_card { [lines.size] } else { [] }
 }
 
@@ -131,7 +131,7 @@ fn read_rows(input: [u8]) -> List<Row> {
 
     if notation.read_heading(line) is not none {
       group += 1
-    } else if not notation.is_blank(line) {
+    } else if not notation.is_blank_line(line) {
       rows.push(Row { line: index + 1, group, entry: notation.read_entry(line) })
     }
   }
