@@ -77,7 +77,7 @@ test "only an i loses its dot, and it keeps any other accent" {
   expect not is_one_athlete(name, other)
 }
 
-test "an accent or a lot number tells two athletes apart" {
+test "an accent or a number tells two athletes apart" {
   other = each("Zoe Lee", "Zoë Lee #12")
   expect errors_in("Zoë Lee: . . . | . . .\n{other}: . . . | . . .").is_empty()
 }

@@ -22,7 +22,7 @@ test "a number in a legal card's name starts no note" {
     == ["{name}: 180 (snatch 80, clean and jerk 100)"]
 }
 
-test "a card with a lot number has its own errors, and doesn't vanish" {
+test "a card with a number has its own errors, and doesn't vanish" {
   name = each("Ann #12", "#12 Ann")
   expect results_and_errors("{name}: 80+ 83 . | . . .")
     == ["{name}: rejected", "meet:1:16: snatch 2: expected + for a good lift or - for a miss"]

@@ -76,13 +76,13 @@ data Rank {
   attempt_number: Int,
   previous: Int,
   before_previous: Int,
-  lot: Int,
+  position: Int,  // The card's index among those of its class.
 }
 
 Rank is Ordered
 
 // It's none if the card has no place.
-fn rank(card: Outcome, placing: Placing, lot: Int) -> Rank? {
+fn rank(card: Outcome, placing: Placing, position: Int) -> Rank? {
   claim (result is none) == (lifted(card, placing) is none)
 
   :scored(score) = card.verdict else return none
@@ -95,20 +95,20 @@ fn rank(card: Outcome, placing: Placing, lot: Int) -> Rank? {
     attempt_number: best.number,
     previous: best.previous?.units else 0,
     before_previous: best.before_previous?.units else 0,
-    lot,
+    position,
   }
 }
 
 spec fn is_rank_of(ranked: Rank, cards: [Outcome], placing: Placing) -> Bool {
-  cards.get(ranked.lot) is some(card) and rank(card, placing, ranked.lot) == ranked
+  cards.get(ranked.position) is some(card) and rank(card, placing, ranked.position) == ranked
 }
 
 // The ranks of the cards that have one, with the winner's first.
 fn sorted_ranks(cards: [Outcome], placing: Placing) -> List<Rank> {
   claim every ranked in result { is_rank_of(ranked, cards, placing) }
-  claim every lot, card in cards {
+  claim every position, card in cards {
     if lifted(card, placing) is not none {
-      any ranked in result { ranked.lot == lot }
+      any ranked in result { ranked.position == position }
     }
   }
 
@@ -117,12 +117,14 @@ fn sorted_ranks(cards: [Outcome], placing: Placing) -> List<Rank> {
   }
 
   var ranks = List<Rank>()
-  for lot, card in cards {
-    invariant every ranked in ranks { ranked.lot < lot and is_rank_of(ranked, cards, placing) }
+  for position, card in cards {
+    invariant every ranked in ranks {
+      ranked.position < position and is_rank_of(ranked, cards, placing)
+    }
 
-    invariant ranks.all_distinct(ranked => ranked.lot)
+    invariant ranks.all_distinct(ranked => ranked.position)
 
-    if rank(card, placing, lot) is some(ranked) { ranks.push(ranked) }
+    if rank(card, placing, position) is some(ranked) { ranks.push(ranked) }
   }
 
   ranks.sort()
@@ -155,12 +157,14 @@ pub fn place(cards: [Outcome], placing: Placing) -> List<Int?> {
   for ahead, ranked in ranks {
     // Just the ranks so far have places.
     invariant places.size == cards.size
-    invariant every done in 0..ahead { places[ranks[done].lot] == done + 1 }
-    invariant every lot, given in places {
-      if given is some(number) { 1 <= number <= ahead and ranks[number - 1].lot == lot }
+    invariant every done in 0..ahead { places[ranks[done].position] == done + 1 }
+    invariant every position, given in places {
+      if given is some(number) {
+        1 <= number <= ahead and ranks[number - 1].position == position
+      }
     }
 
-    places[ranked.lot] = ahead + 1
+    places[ranked.position] = ahead + 1
   }
 
   places

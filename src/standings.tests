@@ -19,7 +19,7 @@ data Athlete {
   name: Text,
   class: Title?,
   group: Int,
-  lot: Int,
+  position: Int,
   snatch: Typed,
   jerk: Typed,
   is_rejected: Bool,
@@ -55,10 +55,10 @@ fn type_event(slots: [Slot]) -> Typed {
 fn Athlete.merit(self, placing: places.Placing) -> List<Int>? {
   if @is_rejected { return none }
   match placing {
-    :snatch if @snatch.best > 0 => [-@snatch.best, @group] + @snatch.path + [@lot]
-    :clean_and_jerk if @jerk.best > 0 => [-@jerk.best, @group] + @jerk.path + [@lot]
+    :snatch if @snatch.best > 0 => [-@snatch.best, @group] + @snatch.path + [@position]
+    :clean_and_jerk if @jerk.best > 0 => [-@jerk.best, @group] + @jerk.path + [@position]
     :total if @snatch.best > 0 and @jerk.best > 0 =>
-      [-@snatch.best - @jerk.best, @group, @jerk.best] + @jerk.path + [@lot]
+      [-@snatch.best - @jerk.best, @group, @jerk.best] + @jerk.path + [@position]
     else => none
   }
 }
@@ -104,7 +104,7 @@ fn model(lines: [Line]) -> Meet {
   namesakes = lines.count(line => line is :card(plan) and plan.flaw == :namesake)
   var input = "", athletes = List<Athlete>(), class: Title? = none, group = 0
   var headings: List<(Title?, Text)> = [(none, "")]
-  for lot, line in lines {
+  for position, line in lines {
     match line {
       :blank => input += "\n"
       :heading(title, is_in_capitals) => {
@@ -115,11 +115,11 @@ fn model(lines: [Line]) -> Meet {
         if headings.all(((seen, _)) => seen != class) { headings.push((class, heading)) }
       }
       :card(plan) => {
-        name = if plan.flaw == :namesake { "Ann" } else { "Lot {lot}" }
+        name = if plan.flaw == :namesake { "Ann" } else { "Lifter {position}" }
         (snatch, jerk) = (type_event(plan.snatch), type_event(plan.clean_and_jerk))
         input += "{name}:{snatch.text} |{jerk.text}{if plan.flaw == :mistyped { "?" } else { "" }}\n"
         is_rejected = plan.flaw == :mistyped or (plan.flaw == :namesake and namesakes > 1)
-        athletes.push(Athlete { name, class, group, lot, snatch, jerk, is_rejected })
+        athletes.push(Athlete { name, class, group, position, snatch, jerk, is_rejected })
       }
     }
   }

@@ -43,8 +43,7 @@ test "a number with no | before it is no note, and a letter after a # is one" wi
   expect_results(cards, results, errors: ["cards:1:1:", "cards:2:1:", "cards:4:1:"])
 }
 
-test "a mistyped card that starts with a lot number is rejected, and doesn't vanish"
-    with scenarios {
+test "a mistyped card that starts with a number is rejected, and doesn't vanish" with scenarios {
   cards = """
     #12 Ann Lee: 80+ 83+ 85+ 100+ 105+ 107+
     #13 Bo Kim: 70+ . . | 90+ . .
