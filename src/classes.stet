@@ -1,6 +1,6 @@
 // Sorts the cards into their weight classes.
 import ./names
-import ./sheet { Outcome }
+import ./sheet { Outcome, Sheet }
 
 // The cards are in file order. The name is empty if they came before the first heading.
 pub data Class { name: Text, cards: List<Outcome> }
@@ -40,21 +40,21 @@ fn first_groups(group_names: [Text]) -> List<Int> {
 
 // Returns a Class for each group. The first group of a class gets all of its cards, so the later
 // ones are left empty.
-pub fn split(outcomes: [Outcome], group_names: [Text]) -> List<Class> {
-  claim result.map(class => class.name) == group_names
+pub fn split(checked: Sheet) -> List<Class> {
+  claim result.map(class => class.name) == checked.group_names
 
   // A class has its own cards, once each, and nobody else's.
-  claim if first_groups(group_names) returns firsts {
+  claim if first_groups(checked.group_names) returns firsts {
     every at, class in result {
-      class.cards == outcomes.filter(outcome => firsts.get(outcome.group) == at)
+      class.cards == checked.outcomes.filter(outcome => firsts.get(outcome.group) == at)
     }
   }
 
   // No card is left out.
-  claim result.sum(class => class.cards.size) == outcomes.size
+  claim result.sum(class => class.cards.size) == checked.outcomes.size
 
-  class_of = first_groups(group_names)
-  var classes = group_names.map(name => Class { name, cards: [] })
-  for outcome in outcomes { classes[class_of[outcome.group]].cards.push(outcome) }
+  class_of = first_groups(checked.group_names)
+  var classes = checked.group_names.map(name => Class { name, cards: [] })
+  for outcome in checked.outcomes { classes[class_of[outcome.group]].cards.push(outcome) }
   classes
 }

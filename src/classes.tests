@@ -3,7 +3,7 @@ import ./helpers { sheet_of }
 // Each class that has cards, with the athletes in it. A line that's no heading is an athlete.
 fn classes_in(lines: [Str]) -> List<Text> {
   input = sheet_of(lines, (_, name) => "{name}: . . . | . . .")
-  split(sheet.check(input, 1), sheet.group_names(input))
+  split(sheet.check(input, 1))
     .filter(class => not class.cards.is_empty())
     .map(class => "{class.name}: {class.cards.map(card => card.name).join(" ")}")
 }
@@ -29,5 +29,5 @@ test "a class appears at its first heading, even if that group is empty" {
 
 test "a class may have an athlete's name" {
   expect classes_in(["[Ann]", "Ann"]) == ["Ann: Ann"]
-  expect sheet.check("[Ann]\nAnn: . . . | . . .", 1)[0].verdict is :scored(_)
+  expect sheet.check("[Ann]\nAnn: . . . | . . .", 1).outcomes[0].verdict is :scored(_)
 }

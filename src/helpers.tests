@@ -59,18 +59,16 @@ pub fn sheet_of(lines: [Str], to_card: fn(Int, Str) -> Text) -> Text {
 
 // The lines of standard output, without --places.
 pub fn results_in(input: [u8], step: Weight = 1) -> List<Text> {
-  sheet.check(input, step).map(outcome => wording.summary(outcome))
+  sheet.check(input, step).outcomes.map(outcome => wording.summary(outcome))
 }
 
 // The lines of standard error, for a file named meet.
 pub fn errors_in(input: [u8], step: Weight = 1) -> List<Text> {
-  sheet.check(input, step).flat_map(outcome => wording.errors(outcome, "meet"))
+  sheet.check(input, step).outcomes.flat_map(outcome => wording.errors(outcome, "meet"))
 }
 
 // What --places prints.
-pub fn standings_in(input: [u8]) -> Text {
-  standings.report(sheet.check(input, 1), sheet.group_names(input))
-}
+pub fn standings_in(input: [u8]) -> Text { standings.report(sheet.check(input, 1)) }
 
 pub fn results_and_errors(input: [u8]) -> List<Text> { results_in(input) + errors_in(input) }
 

@@ -4,7 +4,7 @@
 import cli
 import io
 import system
-import ./sheet
+import ./sheet { Sheet }
 import ./standings
 import ./weight
 import ./wording
@@ -66,12 +66,9 @@ fn main() -> u8 {
     last sheet.check returned checked and checked == printed
   }
 
-  // It's placed just if that was asked for, and under the headings of what was checked.
-  claim before print_results(_, headings) {
-    (any cli.read<Options>(_, _, _, _, _) returned given { given.places == (headings is not none) })
-      and if headings is some(names) {
-        any sheet.check(cards, _) returned _ { names == sheet.group_names(cards) }
-      }
+  // It's placed just if that was asked for.
+  claim before print_results(_, with_places) {
+    any cli.read<Options>(_, _, _, _, _) returned given { given.places == with_places }
   }
 
   claim print_results.calls.size <= 1
@@ -81,7 +78,8 @@ fn main() -> u8 {
   claim (result == 3) == print_results failed _
   claim after sheet.check(_, _) returned _ { print_results called }
   claim every print_results(printed, _) returned _ {
-    result == if every outcome in printed { outcome.verdict is :scored(_) } { 0 } else { 1 }
+    result
+      == if every outcome in printed.outcomes { outcome.verdict is :scored(_) } { 0 } else { 1 }
   }
 
   options = cli.read<Options>("liftcheck", reject_repeats: true) catch e { return cli.report(e) }
@@ -93,34 +91,32 @@ fn main() -> u8 {
     return io.report(Exit.cannot_read.code, "liftcheck: {e}")
   }
 
-  outcomes = sheet.check(input, step)
-  for outcome in outcomes {
+  checked = sheet.check(input, step)
+  for outcome in checked.outcomes {
     for error in wording.errors(outcome, options.file.text()) { io.print_error(error) }
   }
 
-  group_names = if options.places { sheet.group_names(input) } else { none }
-  print_results(outcomes, group_names) catch e {
+  print_results(checked, options.places) catch e {
     return io.report(Exit.cannot_write.code, "liftcheck: the results are incomplete: {e}")
   }
 
-  is_any_rejected = outcomes.any(outcome => outcome.verdict is :rejected(_))
+  is_any_rejected = checked.outcomes.any(outcome => outcome.verdict is :rejected(_))
   if is_any_rejected { Exit.some_rejected.code } else { Exit.all_accepted.code }
 }
 
-// Given the groups' names, it prints the places.
-fn print_results(outcomes: [sheet.Outcome], group_names: List<Text>?) {
+fn print_results(checked: Sheet, with_places: Bool) {
   claim if succeeds {
-    if group_names is some(names) {
-      io.printed() == standings.report(outcomes, names).bytes
+    if with_places {
+      io.printed() == standings.report(checked).bytes
     } else {
-      io.printed() == outcomes.flat_map(outcome => "{wording.summary(outcome)}\n".bytes)
+      io.printed() == checked.outcomes.flat_map(outcome => "{wording.summary(outcome)}\n".bytes)
     }
   }
 
-  if group_names is some(names) {
-    report = standings.report(outcomes, names)
+  if with_places {
+    report = standings.report(checked)
     io.with_stdout(add => add(report))
   } else {
-    io.with_stdout(add => for outcome in outcomes { add("{wording.summary(outcome)}\n") })
+    io.with_stdout(add => for outcome in checked.outcomes { add("{wording.summary(outcome)}\n") })
   }
 }

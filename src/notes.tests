@@ -41,7 +41,7 @@ test "any other # in a name starts a note" {
 
 test "a note may start with a number only after a |" {
   line = each("#1", "#1 platform: Ng | Ruiz", "#2 jury: 2|1", "#3 Ann: 105+ allowed", "[A] #1")
-  expect strip(line) == line.bytes and sheet.check(line, 1)[0].verdict is :rejected(_)
+  expect strip(line) == line.bytes and sheet.check(line, 1).outcomes[0].verdict is :rejected(_)
   expect strip("{line}|#2 jury") == "{line}|".bytes
 }
 
@@ -61,7 +61,7 @@ test "a note can't supply a missing colon, and isn't printed" {
 test "a number in a class's name starts no note" {
   name = each("Session #2", "#2", "Day 1: Session #2 #3", "W [Youth] #1")
   note = each("", "# [x]", " # 3]", " # Bo: 1+ . . | 1+ . .")
-  expect sheet.group_names("[{name}]{note}") == ["", name]
+  expect sheet.check("[{name}]{note}", 1).group_names == ["", name]
 }
 
 test "a note can't supply a missing bracket" {

@@ -3,7 +3,7 @@ import ./helpers { sheet_of }
 // The places of these cards, which are given names. A heading only starts a group.
 fn places_of(lines: [Str], placing: Placing) -> List<Int?> {
   input = sheet_of(lines, (at, attempts) => "A{at}: {attempts}")
-  place(sheet.check(input, 1), placing)
+  place(sheet.check(input, 1).outcomes, placing)
 }
 
 test "the heaviest is first, and a card with no total is placed where it has a good lift" {

@@ -130,7 +130,7 @@ test "a card with any one slip is rejected, or scored for what it then says" {
 
   lines = slips(card)
   for line in lines {
-    outcomes = sheet.check(line, 1)
+    outcomes = sheet.check(line, 1).outcomes
     expect outcomes.size == if line[0] == '#' { 0 } else { 1 }
     for outcome in outcomes { expect_agreement(line, outcome) }
   }

@@ -8,10 +8,15 @@ import ./notation { Entry, Problem }
 import ./verdict { Verdict }
 import ./weight { Weight }
 
-// What became of the card on one line. Lines count from 1, and `group` is the number of headings
-// above the card.
+// What became of the card on one line. Lines count from 1, and `group` indexes the sheet's groups.
 pub data Outcome { line: Int, group: Int, name: Text, verdict: Verdict }
 
+// A file that has been checked. Each heading starts a group, and gives it its name. Group 0 is
+// before the first heading, and its name is empty. Both lists are in file order.
+pub type Sheet { pub readonly group_names: List<Text>, pub readonly outcomes: List<Outcome> }
+  claim every outcome in @outcomes { 0 <= outcome.group < @group_names.size }
+
+// A card that has been read, and is still to be judged.
 type Row { line: Int, group: Int, entry: Entry }
 
 // The numbers of the lines that aren't blank or headings.
@@ -24,6 +29,17 @@ spec fn card_lines(lines: [List<u8>]) -> List<Int> {
 // The number of headings on the first `count` lines.
 spec fn headings_in(lines: [List<u8>], count: Int) -> Int {
   lines.first_items(max(count, 0)).count(line => grammar.is_heading(line))
+}
+
+// Whether these are the names of group 0, and of the headings on the first `count` lines.
+spec fn are_groups_in(group_names: [Text], lines: [List<u8>], count: Int) -> Bool {
+  group_names.size == 1 + headings_in(lines, count)
+    and group_names[0] == ""
+    and every at in 0..min(count, lines.size) {
+      if grammar.heading_of(lines[at]) is some(typed) {
+        group_names.get(headings_in(lines, at + 1)) == notation.name_of(typed)
+      }
+    }
 }
 
 // A card with no readable name is nobody's.
@@ -45,27 +61,33 @@ spec fn is_right(given: Verdict, line: [u8], has_namesake: Bool, step: Weight) -
 }
 
 // Judges the cards in the order of their lines.
-pub fn check(input: [u8], step: Weight) -> List<Outcome> {
+pub fn check(input: [u8], step: Weight) -> Sheet {
   // Each line that isn't blank or a heading gets one result, in order.
-  claim result.map(outcome => outcome.line) == card_lines(lines_of(input))
+  claim result.outcomes.map(outcome => outcome.line) == card_lines(lines_of(input))
 
-  // Each is in the group of the last heading above it.
-  claim every outcome in result {
+  // Each heading starts a group, and each card is in that of the last heading above it.
+  claim are_groups_in(result.group_names, lines_of(input), lines_of(input).size)
+  claim every outcome in result.outcomes {
     outcome.group == headings_in(lines_of(input), outcome.line - 1)
   }
 
   // Each result follows the rules, for the text of its line.
-  claim every at, outcome in result {
+  claim every at, outcome in result.outcomes {
     lines_of(input).get(outcome.line - 1) is some(line)
-      and is_right(outcome.verdict, line, is_repeated(result.map(each => each.name), at), step)
+      and is_right(
+        outcome.verdict,
+        line,
+        is_repeated(result.outcomes.map(each => each.name), at),
+        step,
+      )
   }
 
   // My result is that of my line alone, whatever is on the others, unless one has my name.
-  claim every at, outcome in result {
+  claim every at, outcome in result.outcomes {
     lines_of(input).get(outcome.line - 1) is some(line)
       and if notation.read_entry(line) returns entry {
         outcome.name == entry.name
-          and if is_repeated(result.map(each => each.name), at) {
+          and if is_repeated(result.outcomes.map(each => each.name), at) {
             outcome.verdict is :rejected(_)
           } else {
             if verdict.judge(entry, step) returns alone { outcome.verdict == alone }
@@ -73,41 +95,16 @@ pub fn check(input: [u8], step: Weight) -> List<Outcome> {
       }
   }
 
-  var rows = read_rows(input)
+  var (group_names, rows) = read_sheet(input)
   flag_repeated_names(edit rows)
-  rows.map(row => Outcome {
+  outcomes = rows.map(row => Outcome {
     line: row.line,
     group: row.group,
     name: row.entry.name,
     verdict: verdict.judge(row.entry, step),
   })
-}
 
-// The name in each group's heading. Group 0 is before the first heading, and its name is empty.
-pub fn group_names(input: [u8]) -> List<Text> {
-  claim result.size == 1 + headings_in(lines_of(input), lines_of(input).size) and result[0] == ""
-  claim every at, line in lines_of(input) {
-    if grammar.heading_of(line) is some(typed) {
-      result.get(headings_in(lines_of(input), at + 1)) == notation.name_of(typed)
-    }
-  }
-
-  var names: List<Text> = [""]
-  spec lines = lines_of(input)
-  for index, line in read_lines(input) {
-    invariant names.size == 1 + headings_in(lines, index) and names[0] == ""
-    invariant every at in 0..index {
-      if grammar.heading_of(lines[at]) is some(typed) {
-        names.get(headings_in(lines, at + 1)) == notation.name_of(typed)
-      }
-    }
-
-    prove line == lines[index]
-    prove headings_in(lines, index + 1) == headings_in(lines, index) + Int(grammar.is_heading(line))
-    if notation.read_heading(line) is some(name) { names.push(name) }
-  }
-
-  names
+  Sheet { group_names, outcomes }
 }
 
 spec fn is_read_from(lines: [List<u8>], row: Row) -> Bool {
@@ -118,25 +115,30 @@ spec fn is_read_from(lines: [List<u8>], row: Row) -> Bool {
     and notation.read_entry(line) == row.entry
 }
 
-// Every line that isn't blank or a heading is a card.
-fn read_rows(input: [u8]) -> List<Row> {
-  claim result.map(row => row.line) == card_lines(lines_of(input))
-  claim every row in result { is_read_from(lines_of(input), row) }
+// The groups' names, and the cards. Every line that isn't blank or a heading is a card.
+fn read_sheet(input: [u8]) -> (List<Text>, List<Row>) {
+  claim are_groups_in(result.0, lines_of(input), lines_of(input).size)
+  claim result.1.map(row => row.line) == card_lines(lines_of(input))
+  claim every row in result.1 {
+    is_read_from(lines_of(input), row) and row.group < result.0.size
+  }
 
-  var rows = List<Row>(), group = 0
+  var group_names: List<Text> = [""], rows = List<Row>()
+  spec typed = lines_of(input)
   for index, line in read_lines(input) {
-    invariant group == headings_in(lines_of(input), index)
-    invariant rows.map(row => row.line) == card_lines(lines_of(input)[..index])
-    invariant every row in rows { is_read_from(lines_of(input), row) }
+    invariant are_groups_in(group_names, typed, index)
+    invariant rows.map(row => row.line) == card_lines(typed[..index])
+    invariant every row in rows { is_read_from(typed, row) and row.group < group_names.size }
 
-    if notation.read_heading(line) is not none {
-      group += 1
+    if notation.read_heading(line) is some(name) {
+      group_names.push(name)
     } else if not notation.is_blank_line(line) {
+      group = group_names.size - 1
       rows.push(Row { line: index + 1, group, entry: notation.read_entry(line) })
     }
   }
 
-  rows
+  (group_names, rows)
 }
 
 // Whether `now` is `was`, with one more problem at the name if it has a namesake.

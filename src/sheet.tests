@@ -30,7 +30,7 @@ test "two names in another encoding aren't taken for one athlete's" {
 }
 
 test "a line that looks empty is skipped, but one that was wiped out is rejected" {
-  expect check(each("\u{a0}", " \u{3000}\t", "\u{feff}\u{200b}\r\n"), 1).is_empty()
+  expect check(each("\u{a0}", " \u{3000}\t", "\u{feff}\u{200b}\r\n"), 1).outcomes.is_empty()
   expect errors_in("\u{0}\u{0}\u{0}")
     == ["meet:1:1: a card starts with the athlete's name and a colon"]
 }
@@ -43,7 +43,7 @@ test "a damaged card is scored for what it says, or has errors in its line" (
   at = Int(position) % input.size
   if byte is some(damage) { input[at] = damage } else { input.truncate(at + 1) }
 
-  outcomes = check(input, 1)
+  outcomes = check(input, 1).outcomes
   expect outcomes.is_empty() == (input[0] == '#')
   for outcome in outcomes {
     line = input.split_in(ascii_set("\r\n"))[outcome.line - 1]
@@ -57,5 +57,5 @@ test "a damaged card is scored for what it says, or has errors in its line" (
 
 test "a card that's cut short never gets a total" {
   card = "Ann: 80+ 82.5>84- 84+ | 100+ 105>106>107+ 110.5+"
-  expect check(card[..each(1..card.size)], 1)[0].verdict is :rejected(_)
+  expect check(card[..each(1..card.size)], 1).outcomes[0].verdict is :rejected(_)
 }

@@ -2,7 +2,7 @@
 import printf
 import ./classes { Class }
 import ./places
-import ./sheet { Outcome }
+import ./sheet { Outcome, Sheet }
 import ./wording
 
 // A card and its three places.
@@ -70,8 +70,8 @@ fn describe_class(class: Class) -> Text {
 }
 
 // Each class that has cards, with an empty line between them.
-pub fn report(outcomes: [Outcome], group_names: [Text]) -> Text {
-  classes.split(outcomes, group_names)
+pub fn report(checked: Sheet) -> Text {
+  classes.split(checked)
     .filter_map(class => if class.cards.is_empty() { none } else { describe_class(class) })
     .join("\n")
 }
