@@ -1,10 +1,9 @@
 import ./helpers { sheet_of }
 
-// Each class that has cards, with the athletes in it. A line that's no heading is an athlete.
+// Each class, with the athletes in it. A line that's no heading is an athlete.
 fn classes_in(lines: [Str]) -> List<Text> {
   input = sheet_of(lines, (_, name) => "{name}: . . . | . . .")
   split(sheet.check(input, 1))
-    .filter(class => not class.cards.is_empty())
     .map(class => "{class.name}: {class.cards.map(card => card.name).join(" ")}")
 }
 

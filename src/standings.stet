@@ -69,9 +69,7 @@ fn describe_class(class: Class) -> Text {
   text
 }
 
-// Each class that has cards, with an empty line between them.
+// Each class, with an empty line between them.
 pub fn report(checked: Sheet) -> Text {
-  classes.split(checked)
-    .filter_map(class => if class.cards.is_empty() { none } else { describe_class(class) })
-    .join("\n")
+  classes.split(checked).map(class => describe_class(class)).join("\n")
 }
