@@ -146,6 +146,7 @@ pub spec fn can_start_note(line: [u8], at: Int) -> Bool {
 
 // What's read of a line. Its note runs from the first # that starts one.
 pub spec fn without_note(line: [u8]) -> List<u8> {
+  // These follow from the body, and are here to check it and to help the proofs that use it.
   claim result.size <= line.size and result == line[..result.size]
   claim every at in 0..result.size { not can_start_note(line, at) }
   claim result.size == line.size or can_start_note(line, result.size)

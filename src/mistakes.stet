@@ -1,5 +1,6 @@
 // The columns at which a line's typing mistakes have to be reported. Like the grammar, this is only
-// for claims.
+// for claims. Those here check it against the grammar: there's a mistake just where a piece of the
+// line isn't in the notation.
 import unicode
 import ./grammar { Piece }
 import ./weight { grams }

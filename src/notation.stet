@@ -42,7 +42,8 @@ pub fn read_heading(line: [u8]) -> Text? {
   claim (result is not none) == grammar.is_heading(line)
   claim if grammar.heading_of(line) is some(typed) { result == name_of(typed) }
 
-  // A legal card has a |, so it never vanishes as a heading.
+  // A legal card has a |, so it never vanishes as a heading. The first claim covers this, which
+  // stays as a check on `grammar.is_heading`.
   claim if line.has('|') { result is none }
 
   if line.has('|') { return none }
@@ -59,7 +60,8 @@ pub fn read_entry(line: [u8]) -> Entry {
   // So is the name, apart from its spacing. One that has a mistake is never guessed at.
   claim result.name == if grammar.events_of(line) is none { "" } else { name_of(line.cut(':').0) }
 
-  // Nothing outside the notation gets through.
+  // Nothing outside the notation gets through. The next claim covers this, which stays as a check
+  // that `mistakes.in_line` agrees with the grammar.
   claim if result.problems.is_empty() {
     grammar.events_of(line) is some(typed) and grammar.is_card(typed)
   }
@@ -150,13 +152,12 @@ fn read_event(span: Span, event: Event, edit problems: List<Problem>) -> List<At
 }
 
 fn read_attempt(word: Span, event: Event, number: Int, edit problems: List<Problem>) -> Attempt? {
-  // No attempt is dropped silently.
-  claim if result is none { problems.size > (old problems).size }
   claim (result is not none) == grammar.is_attempt(word.piece())
   claim if result is some(attempt) {
     attempt.number == number and grammar.spells_attempt(word.piece(), attempt)
   }
 
+  // A word that isn't an attempt has a mistake, so none is dropped silently.
   claim columns(problems) == columns(old problems) + mistakes.in_attempt(word.piece())
 
   (weights, mark) = split_mark(word)

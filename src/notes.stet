@@ -16,17 +16,12 @@ pub fn strip(line: [u8]) -> [u8] {
   line
 }
 
-// Nothing in a note is read, and nothing before it is lost. Only after a | may it start with a
-// digit.
+// Nothing in a note is read, and nothing before it is lost, however the line is mistyped. Only
+// after a | may it start with a digit, so # and a space start one on any line.
 pub proof fn note_changes_nothing(line: [u8], note: [u8]) {
   require line.has('|') or note.size == 0 or not ('0' <= note[0] <= '9')
 
   claim grammar.without_note(line + ['#'] + note) == grammar.without_note(line)
-}
-
-// A # and a space, and then anything, change nothing that's read of a line, however it's mistyped.
-pub proof fn spaced_note_changes_nothing(line: [u8], words: [u8]) {
-  claim grammar.without_note(line + ['#', ' '] + words) == grammar.without_note(line)
 }
 
 // A line with only a note is read as a blank one.

@@ -137,7 +137,7 @@ pub fn place(cards: [Outcome], placing: Placing) -> List<Int?> {
   claim is_unbroken(result)
 
   // Whatever the rules for ties say, nobody who lifted less is above me, and nor is a rejected
-  // card.
+  // card. `is_fair` covers both of these, which stay as a check on it.
   claim every at, card in cards {
     if card.verdict is :rejected(_) { result[at] is none }
   }

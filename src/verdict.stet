@@ -29,7 +29,9 @@ spec fn reports_all(problems: [Problem], attempts: [Attempt], step: Weight) -> B
   }
 }
 
-// Rules 1 to 6 of NOTES.md, for a card that has typing mistakes at these columns.
+// Whether the verdict is right for a card that has typing mistakes at these columns. A card with no
+// mistake and no broken rule is scored by its best good lifts. Any other is rejected, with each of
+// them reported.
 pub spec fn is_fair(verdict: Verdict, card: Card, mistakes: [Int], step: Weight) -> Bool {
   is_clean =
     mistakes.size == 0 and is_legal(card.snatch, step) and is_legal(card.clean_and_jerk, step)
@@ -49,15 +51,6 @@ pub spec fn is_fair(verdict: Verdict, card: Card, mistakes: [Int], step: Weight)
 // An attempt that couldn't be read isn't on the card, so the next is compared with the one before.
 // That can't raise a false alarm, since on a legal card the minimum never falls.
 pub fn judge(entry: Entry, step: Weight) -> Verdict {
-  claim (result is :scored(_))
-    == (entry.problems.is_empty()
-      and is_legal(entry.card.snatch, step)
-      and is_legal(entry.card.clean_and_jerk, step))
-  claim if result is :scored(score) {
-    is_best(score.snatch, entry.card.snatch)
-      and is_best(score.clean_and_jerk, entry.card.clean_and_jerk)
-  }
-
   claim is_fair(result, entry.card, notation.columns(entry.problems), step)
 
   // Each mistake and each broken rule is listed once, from left to right, and nothing else is.
@@ -78,8 +71,6 @@ pub fn judge(entry: Entry, step: Weight) -> Verdict {
 }
 
 fn rule_problems(event: Event, attempts: [Attempt], step: Weight) -> List<Problem> {
-  claim result.is_empty() == is_legal(attempts, step)
-
   // There's one problem for each violation.
   claim result.size == rules.violations(attempts, step).size
   claim every at, violation in rules.violations(attempts, step) {
