@@ -17,7 +17,9 @@ pub spec fn lines_of(input: [u8]) -> List<List<u8>> {
 pub fn read_lines(input: [u8]) -> List<[u8]> {
   claim result == lines_of(input)
 
-  split_lines(input.strip_prefix(byte_order_mark) else input).map(line => notes.strip(line))
+  var lines = split_lines(input.strip_prefix(byte_order_mark) else input)
+  for edit line in lines { line = notes.strip(line) }
+  lines
 }
 
 // The library's `lines` won't do, since it doesn't end a line at a CR alone.

@@ -6,6 +6,9 @@ import ./grammar
 pub fn strip(line: [u8]) -> [u8] {
   claim result == grammar.without_note(line)
 
+  // Most lines have no #, and this search is much quicker than the loop.
+  if not line.has('#') { return line }
+
   bar = line.find_or_end('|')
   for at, byte in line {
     if byte != '#' { continue }
