@@ -1,5 +1,5 @@
-// Compares whole sheets with a model that's written from SPEC.md and NOTES.md. It counts in half
-// kilograms, types the cards itself, and calls none of the program's code.
+// Compares whole sheets with a model that's written from SPEC.md, README.md and NOTES.md. It counts
+// in half kilograms, types the cards itself, and calls none of the program's code.
 import ./helpers { errors_in, results_in }
 import ./weight { Kilograms, Weight }
 
