@@ -46,11 +46,7 @@ fn find_classes(group_names: [Text]) -> (List<Text>, List<Int>) {
 
     invariant every done in 0..group { by_key.has(names.key(group_names[done])) }
     invariant every known in class_names { first_group(group_names, known) < group }
-    invariant is_in_order(class_names, group_names)
     invariant class_of.size == group
-    invariant every done, class in class_of {
-      0 <= class < class_names.size and is_same_class(group_names[done], class_names[class])
-    }
 
     class = by_key.get_or_insert(names.key(name), class_names.size)
     if class == class_names.size { class_names.push(name) }

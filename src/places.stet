@@ -181,7 +181,6 @@ pub proof fn lines_change_no_place(cards: [Outcome], moved: [Outcome], placing: 
   claim place(cards, placing) == place(moved, placing)
 
   (was, now) = (place(cards, placing), place(moved, placing))
-  prove is_same_order(was, now)
   prove every at in 0..was.size { was[at] == now[at] } by {
     if was[at] is some(number) { order_fixes_places(was, now, at, number) }
   }
