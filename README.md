@@ -117,16 +117,16 @@ Lines and notes:
 - A line is read just as far as its note, by the rule for `#` above. So adding a note to any line changes nothing that's read, and a number with no `|` before it never cuts a line short. The rules below are about what's left of a line.
 
 Cards:
-- Each line that isn't blank or a heading gets one result, in order, and is read as it was typed, with every weight to the gram.
-- A card is rejected exactly for the reasons under "What gets a card rejected". Each error is at the right column, and one for a third change or a light weight says which it is. If the card's name isn't repeated, it has each error once, from left to right, and no others.
+- Each line that isn't blank or a heading gets one result, in order, and is read as it was typed, apart from spacing, with every weight to the gram.
+- A card is rejected exactly for the reasons under "What gets a card rejected". Each of its faults gets an error at the right column, and the error for an extra change or a light weight says which it is. If the card's name isn't repeated, it has each error once, from left to right, and no others.
 - In an event that breaks no rule, no declaration or change is below any earlier attempt, or repeats a weight that was already lifted.
 - An accepted card's total is exactly its best good snatch plus its best good clean and jerk. It has no total exactly when an event has no good lift.
 - Nothing on another line changes your total or gets you rejected, unless it's a card with your name.
 
 Classes and places:
 - A line is a heading exactly when it's a name in brackets, with no `|` and nothing that can be seen around the brackets.
-- Every card is in exactly one class, that of the last heading above it, with the same result as without `--places`. Headings with the same name are one class, which the first of them names and puts in order.
-- Just the accepted cards are placed, wherever they have a total or a good lift. One is above another exactly when it lifted more, or lifted the same and wins the tie. The places run 1, 2, 3 and so on, with no gap or repeat.
+- Every card is in exactly one class, that of the last heading above it, with the same result as without `--places`. Headings are one class exactly when their names are the same. The first of them names the class, and sets where it's listed.
+- Just the accepted cards with a total are placed by total, and just those with a good lift in an event are placed in that event. One is above another in its class exactly when it lifted more, or lifted the same and wins the tie. The places run 1, 2, 3 and so on, with no gap or repeat.
 - A card in another class doesn't change your places, unless it shares a name with one in your class.
 - Sorting a class for its list loses and repeats no card, and gives the order under "Places".
 
